@@ -1,0 +1,155 @@
+"""The older reader of the notary's shorthand. README.md describes the notation.
+
+`parse` turns a file's text into a tree, and `shares` works out who holds what.
+"""
+import re
+import unicodedata
+from collections import namedtuple
+from fractions import Fraction
+
+# A recipient is a name, a Group or a Split. A group's entries are (portion, recipient) pairs, and a
+# portion is a Fraction, REMAINDER or EQUAL.
+Group = namedtuple("Group", "entries")
+Split = namedtuple("Split", "usufruct bare_ownership")
+REMAINDER = "reste"
+EQUAL = "equal"
+
+Holder = namedtuple("Holder", "name usufruct bare_ownership")
+Token = namedtuple("Token", "kind value line")
+
+KEYWORDS = ("reste", "us", "np")
+TOKEN = re.compile(
+    r"(?P<blank>[ \t\u00a0\u202f]+)"
+    r"|(?P<line_end>[\r\n]|#[^\r\n\x85\u2028\u2029]*)"
+    r"|(?P<fraction>[0-9]+/[0-9]+)"
+    r"|(?P<mark>[(){};])"
+    r"|(?P<word>[^ \t\u00a0\u202f\r\n#(){};]+)"
+)
+
+
+class Refused(Exception):
+    """The file is malformed, ambiguous or doesn't add up."""
+
+
+def is_word(text):
+    return text[0].isalpha() and all(c.isalpha() or c in "-.'’" or "\u0300" <= c <= "\u036f" for c in text)
+
+
+def tokenize(text):
+    tokens, line, in_name = [], 1, False
+    for match in TOKEN.finditer(text.removeprefix("\ufeff")):
+        kind, value = match.lastgroup, match.group()
+        if kind == "blank":
+            continue
+
+        is_name = kind == "word" and value.lower() not in KEYWORDS
+        if is_name:
+            if not is_word(value):
+                raise Refused(f"line {line}: {value!r} isn't a name")
+            if in_name:
+                tokens[-1].value.append(value)
+            else:
+                tokens.append(Token("name", [value], line))
+        elif kind == "fraction":
+            numerator, denominator = map(int, value.split("/"))
+            if denominator == 0:
+                raise Refused(f"line {line}: division by zero")
+            tokens.append(Token("fraction", Fraction(numerator, denominator), line))
+        elif kind == "line_end":
+            line += value == "\n"
+        else:
+            tokens.append(Token(value.lower(), None, line))
+        in_name = is_name
+
+    return tokens + [Token("end", None, line)]
+
+
+class Parser:
+    def __init__(self, text):
+        self.tokens = tokenize(text)[::-1]
+
+    def accept(self, kind):
+        return self.tokens.pop() if self.tokens[-1].kind == kind else None
+
+    def expect(self, kind):
+        line = self.tokens[-1].line
+        if token := self.accept(kind):
+            return token
+        raise Refused(f"line {line}: expected {kind!r}")
+
+    def portion(self):
+        if token := self.accept("fraction"):
+            return token.value
+        return REMAINDER if self.accept("reste") else EQUAL
+
+    def group(self, closer, in_split):
+        entries = []
+        while not entries or self.accept(";"):
+            entries.append((self.portion(), self.recipient(in_split)))
+        self.expect(closer)
+        return Group(entries)
+
+    def recipient(self, in_split):
+        if self.accept("("):
+            return self.group(")", in_split)
+
+        if brace := self.accept("{"):
+            if in_split:
+                raise Refused(f"line {brace.line}: a right is split twice")
+            self.expect("us")
+            usufruct = self.recipient(True)
+            self.expect(";")
+            self.expect("np")
+            bare_ownership = self.recipient(True)
+            self.expect("}")
+            return Split(usufruct, bare_ownership)
+
+        return " ".join(self.expect("name").value)
+
+
+def parse(text):
+    """Returns the whole file as a Group."""
+    return Parser(text).group("end", False)
+
+
+def fractions_of(group):
+    """Returns the part of the group that each of its entries gets."""
+    portions = [portion for portion, _ in group.entries]
+    remainders = portions.count(REMAINDER)
+    if remainders > 1:
+        raise Refused("ambiguous: a group has more than one remainder")
+
+    if EQUAL in portions:
+        if portions.count(EQUAL) < len(portions):
+            raise Refused("a group mixes equal shares with others")
+        return [Fraction(1, len(portions))] * len(portions)
+
+    stated = sum(portion for portion in portions if portion is not REMAINDER)
+    if stated > 1 or (stated < 1 and not remainders):
+        raise Refused(f"a group adds up to {stated}")
+    return [1 - stated if portion is REMAINDER else portion for portion in portions]
+
+
+def name_key(name):
+    folded = unicodedata.normalize("NFD", name.replace("’", "'")).casefold()
+    return unicodedata.normalize("NFC", folded)
+
+
+def shares(tree):
+    """Returns a Holder for each person, in the order that the file first names them."""
+    holders = {}
+    pending = [(tree, Fraction(1), Fraction(1))]
+    while pending:
+        recipient, usufruct, bare = pending.pop()
+        if isinstance(recipient, Group):
+            parts = zip(fractions_of(recipient), recipient.entries)
+            pending += reversed([(inner, usufruct * part, bare * part) for part, (_, inner) in parts])
+        elif isinstance(recipient, Split):
+            pending.append((recipient.bare_ownership, Fraction(0), bare))
+            pending.append((recipient.usufruct, usufruct, Fraction(0)))
+        else:
+            key = name_key(recipient)
+            had = holders.get(key, Holder(recipient, 0, 0))
+            holders[key] = Holder(had.name, had.usufruct + usufruct, had.bare_ownership + bare)
+
+    return list(holders.values())

@@ -1,0 +1,43 @@
+#!/usr/bin/env python3
+"""Tests the old Python code by itself."""
+import pathlib
+import sys
+import unittest
+
+sys.dont_write_bytecode = True
+sys.path.insert(0, str(pathlib.Path(__file__).resolve().parent.parent / "legacy"))
+
+from old_reader import Refused, parse, shares
+
+
+def read(text):
+    return [f"{name} {usufruct} {bare}" for name, usufruct, bare in shares(parse(text))]
+
+
+class Reader(unittest.TestCase):
+    def test_fractions_of_fractions(self):
+        self.assertEqual(read("1/4 (1/3 A; reste B); reste (C; D)"), ["A 1/12 1/12", "B 1/6 1/6", "C 3/8 3/8", "D 3/8 3/8"])
+
+    def test_rights_are_kept_apart(self):
+        self.assertEqual(read("1/2 A; reste {US A; NP (B; C)}"), ["A 1 1/2", "B 0 1/4", "C 0 1/4"])
+
+    def test_one_person_in_several_spellings(self):
+        self.assertEqual(read("Léa d’Arc; LE\u0301A  D'ARC; Lea d'Arc"), ["Léa d’Arc 2/3 2/3", "Lea d'Arc 1/3 1/3"])
+
+    def test_comments_and_line_ends(self):
+        self.assertEqual(read("\ufeff# reste\r\nA\u00a0; # C;\rB"), ["A 1/2 1/2", "B 1/2 1/2"])
+
+    def test_two_remainders_are_ambiguous(self):
+        for text in ["reste A; reste B", "1/1 A; reste B; Reste B", "{US A; NP (B; reste C; reste D)}"]:
+            with self.subTest(text), self.assertRaisesRegex(Refused, "ambiguous"):
+                read(text)
+
+    def test_other_refusals(self):
+        unbalanced = ["1/2 A", "3/2 A; reste B", "1/2 (3/2 A); 1/2 (1/2 B)", "1/2 A; B"]
+        malformed = ["", "A;", "A\nB", "(A", "1/0 A", "reste A reste B", "A, B", "{US A}", "{US {US A; NP B}; NP C}"]
+        for text in unbalanced + malformed:
+            with self.subTest(text), self.assertRaises(Refused):
+                read(text)
+
+
+unittest.main()
