@@ -8,6 +8,7 @@ sys.dont_write_bytecode = True
 sys.path.insert(0, str(pathlib.Path(__file__).resolve().parent.parent / "legacy"))
 
 from old_reader import Refused, parse, shares
+from old_writer import write
 
 
 def read(text):
@@ -38,6 +39,19 @@ class Reader(unittest.TestCase):
         for text in unbalanced + malformed:
             with self.subTest(text), self.assertRaises(Refused):
                 read(text)
+
+
+class Writer(unittest.TestCase):
+    SOURCE = "2/4 A  B; RESTE {us A B; np (1/3 C; reste (D;E))} # A comment."
+
+    def test_layout(self):
+        lines = ["1/2 A B;", "reste {", "  US A B;", "  NP (", "    1/3 C;", "    reste (D; E)", "  )", "}", ""]
+        self.assertEqual(write(parse(self.SOURCE)), "\n".join(lines))
+
+    def test_what_is_written_reads_back(self):
+        for text in [self.SOURCE, "A", "((A))", "1/1 A; 0/1 B", "reste A; reste B"]:
+            with self.subTest(text):
+                self.assertEqual(parse(write(parse(text))), parse(text))
 
 
 unittest.main()
