@@ -1,0 +1,89 @@
+// Exact fractions of any size, which are never negative.
+import big { Nat }
+import ./ratio { Ratio, is_above, minus, plus, same, times, whole }
+
+// It's kept in lowest terms, so `==` compares values.
+pub type Fraction { pub readonly numerator: Nat, pub readonly denominator: Nat }
+  claim @denominator.value() > 0
+
+pub spec fn Fraction.value(self) -> Ratio {
+  Ratio { top: @numerator.value(), bottom: @denominator.value() }
+}
+
+pub fn Fraction.new(numerator: Nat, denominator: Nat) -> Fraction {
+  proved require denominator.value() > 0
+  claim same(result.value(), Ratio { top: numerator.value(), bottom: denominator.value() })
+
+  common = numerator.gcd(denominator)
+  Fraction {
+    numerator: divide_exactly(numerator, common),
+    denominator: divide_exactly(denominator, common),
+  }
+}
+
+// The library's gcd isn't proved, so this checks that it really is a divisor.
+fn divide_exactly(n: Nat, divisor: Nat) -> Nat {
+  claim divisor.value() > 0 and result.value() * divisor.value() == n.value()
+
+  division = n.div_rem(divisor) else panic("a gcd is zero")
+  if not division.remainder.is_zero() { panic("a gcd isn't a divisor") }
+  division.quotient
+}
+
+pub fn Fraction.zero() -> Fraction {
+  claim result.value() == whole(0)
+
+  Fraction { numerator: Nat.zero(), denominator: Nat.from_u64(1) }
+}
+
+pub fn Fraction.one() -> Fraction {
+  claim result.value() == whole(1)
+
+  Fraction.one_in(1)
+}
+
+pub fn Fraction.one_in(count: Int) -> Fraction {
+  require count > 0
+  claim result.value() == Ratio { top: 1, bottom: count }
+
+  Fraction { numerator: Nat.from_u64(1), denominator: Nat.from_u64(u64(count)) }
+}
+
+pub fn Fraction.is_one(self) -> Bool {
+  claim result == same(@value(), whole(1))
+
+  @numerator.compare(@denominator) == 0
+}
+
+pub fn Fraction.is_above_one(self) -> Bool {
+  claim result == is_above(@value(), whole(1))
+
+  @numerator.compare(@denominator) > 0
+}
+
+pub fn Fraction.add(self, other: Fraction) -> Fraction {
+  claim same(result.value(), plus(@value(), other.value()))
+
+  numerator = @numerator.mul(other.denominator).add(other.numerator.mul(@denominator))
+  Fraction(numerator, @denominator.mul(other.denominator))
+}
+
+pub fn Fraction.mul(self, other: Fraction) -> Fraction {
+  claim same(result.value(), times(@value(), other.value()))
+
+  Fraction(@numerator.mul(other.numerator), @denominator.mul(other.denominator))
+}
+
+// Returns one minus this fraction, or none if that would be negative.
+pub fn Fraction.rest(self) -> Fraction? {
+  claim (result is none) == is_above(@value(), whole(1))
+  claim if result is some(rest) { rest.value() == minus(whole(1), @value()) }
+
+  Fraction { numerator: try @denominator.checked_sub(@numerator), denominator: @denominator }
+}
+
+pub Fraction is Shown {
+  fn text(self) -> Text {
+    if @denominator.to_u64() == 1 { "{@numerator}" } else { "{@numerator}/{@denominator}" }
+  }
+}

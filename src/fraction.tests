@@ -1,0 +1,23 @@
+fn over(numerator: u64, denominator: u64) -> Fraction {
+  if denominator == 0 { panic("a test divides by zero") }
+  Fraction(Nat.from_u64(numerator), Nat.from_u64(denominator))
+}
+
+expect "{over(6, 8)} {over(0, 5)} {over(7, 7)} {over(4, 2)}" == "3/4 0 1 2"
+expect over(1, 6).add(over(1, 3)) == over(1, 2)
+expect over(2, 3).mul(over(3, 4)) == over(1, 2)
+expect over(5, 12).rest() == over(7, 12)
+expect Fraction.one().rest() == Fraction.zero()
+expect over(13, 12).rest() is none
+
+test "a fraction too small for a float or an Int still counts" {
+  tiny = over(1, 1 << 62).mul(over(1, 1 << 62))
+  expect "{tiny}" == "1/21267647932558653966460912964485513216"
+  expect Fraction.one().add(tiny).is_above_one()
+  expect tiny.rest() is some(rest) and not rest.is_one() and rest.add(tiny).is_one()
+}
+
+test "equal values are equal fractions" (numerator: u16, denominator: u16, factor: u16) {
+  (n, d, k) = (u64(numerator), u64(denominator) + 1, u64(factor) + 1)
+  expect over(n * k, d * k) == over(n, d)
+}
