@@ -1,0 +1,22 @@
+// The shorthand as it's written, before anything is checked or worked out.
+import unicode
+import ./fraction { Fraction }
+
+pub data Name {
+  text: Text,
+  key: Text,  // Two names with the same key are the same person.
+}
+
+pub fn Name.new(text: Str) -> Name { Name { text, key: unicode.name_key(text.replace("’", "'")) } }
+
+pub type Portion = stated(Fraction) | remainder | equal
+
+pub type Recipient =
+  | holder(name: Name, line: Int)
+  | group(Group)
+  | split(usufruct: Recipient, bare_ownership: Recipient)
+
+pub data Entry { portion: Portion, recipient: Recipient }
+
+// A whole file is a group too, which begins where its first entry does.
+pub data Group { line: Int, entries: List<Entry> }

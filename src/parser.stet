@@ -1,0 +1,133 @@
+// Reads the shorthand's syntax, which README.md describes.
+import big { Nat }
+import scan { ParseError }
+import system
+import unicode
+import ./fraction { Fraction }
+import ./notation { Entry, Group, Name, Portion, Recipient }
+
+const digits = ascii_set("0123456789")
+
+// French typography puts a no-break space before a semicolon.
+fn is_blank(c: Char) -> Bool { c is ' ' | '\t' | '\u{a0}' | '\u{202f}' }
+
+// A comment ends wherever an editor may start a new line, so that it can't hide an entry.
+fn ends_comment(c: Char) -> Bool { c is '\n' | '\r' | '\u{85}' | '\u{2028}' | '\u{2029}' }
+
+fn continues_word(c: Char) -> Bool {
+  unicode.is_letter(c) or c is '-' | '.' | '\'' | '’' | '\u{300}'..='\u{36f}'
+}
+
+fn is_keyword(word: Str) -> Bool {
+  ["reste", "us", "np"].any(keyword => word.equals_no_case_ascii(keyword))
+}
+
+type Parser { input: scan.Scanner, lines: scan.LineIndex }
+
+fn Parser.skip_space(edit self) {
+  loop {
+    _ = @input.eat_chars_while(c => is_blank(c) or c is '\n' | '\r')
+    if not @input.eat("#") { return }
+    _ = @input.eat_chars_while(c => not ends_comment(c))
+  }
+}
+
+fn Parser.eat_mark(edit self, mark: Str) -> Bool {
+  @skip_space()
+  @input.eat(mark)
+}
+
+// Consumes the next word on this line, if there is one and it passes the test.
+fn Parser.eat_word(edit self, accepts: fn(Str) -> Bool) -> Text? {
+  var ahead = @input
+  _ = ahead.eat_chars_while(is_blank)
+  if not unicode.is_letter(try ahead.peek()) { return none }
+  word = ahead.eat_chars_while(continues_word)
+  if not accepts(word) { return none }
+  @input = ahead
+  word
+}
+
+fn Parser.eat_keyword(edit self, keyword: Str) -> Bool {
+  @skip_space()
+  @eat_word(word => word.equals_no_case_ascii(keyword)) is not none
+}
+
+fn Parser.expected(self, what: Str) -> ParseError { @input.error("expected {what}") }
+
+fn Parser.number(edit self) -> Nat {
+  Nat.parse_decimal(@input.eat_while(digits), system.no_limit) else fail @expected("a number")
+}
+
+fn Parser.portion(edit self) -> Portion {
+  if @eat_keyword("reste") { return :remainder }
+  if @input.peek_byte() is not some('0'..='9') { return :equal }
+
+  start = @input.offset()
+  numerator = @number()
+  if not @input.eat("/") { fail @expected("'/'") }
+  denominator = @number()
+  if denominator.is_zero() { fail @input.error_at(start, "this fraction divides by zero") }
+  :stated(Fraction(numerator, denominator))
+}
+
+// A name stops at a keyword and at the end of its line, so a semicolon that's missing there is
+// noticed.
+fn Parser.holder(edit self) -> Recipient {
+  line = @lines.line_at(@input.offset())
+  var words = List<Text>()
+  while @eat_word(word => not is_keyword(word)) is some(word) { words.push(word) }
+  if words.is_empty() { fail @expected(`a name, '(' or '{'`) }
+  :holder(Name(words.join(" ")), line)
+}
+
+fn Parser.group(edit self, start: Size, is_in_split: Bool) -> Recipient {
+  var entries = List<Entry>()
+  while entries.is_empty() or @eat_mark(";") {
+    portion = @portion()
+    entries.push(Entry { portion, recipient: @recipient(is_in_split) })
+  }
+
+  :group(Group { line: @lines.line_at(start), entries })
+}
+
+fn Parser.split(edit self) -> Recipient {
+  if not @eat_keyword("us") { fail @expected("US") }
+  usufruct = @recipient(true)
+  if not @eat_mark(";") { fail @expected("';'") }
+  if not @eat_keyword("np") { fail @expected("NP") }
+  bare_ownership = @recipient(true)
+  if not @eat_mark("}") { fail @expected("'}'") }
+  :split(usufruct, bare_ownership)
+}
+
+fn Parser.recipient(edit self, is_in_split: Bool) -> Recipient {
+  max_depth 1000
+
+  @skip_space()
+  start = @input.offset()
+  if @input.eat("(") {
+    group = @group(start, is_in_split)
+    if not @eat_mark(")") { fail @expected("';' or ')'") }
+    return group
+  }
+
+  if not @input.eat("\{") { return @holder() }
+  if is_in_split {
+    fail @input.error_at(start, "only full ownership can be split into US and NP")
+  }
+
+  @split()
+}
+
+pub fn parse(text: Str) -> Recipient {
+  source = text.trim_prefix("\u{feff}")
+  var parser = Parser { input: scan.new(source), lines: scan.LineIndex(source) }
+  parser.skip_space()
+  file = parser.group(parser.input.offset(), false) catch TooDeep(_) {
+    fail parser.input.error("the groups are nested too deeply")
+  }
+
+  if not parser.input.is_at_end() { fail parser.expected("';' or the end of the file") }
+  file
+}

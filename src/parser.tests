@@ -1,0 +1,62 @@
+// Shows the tree's shape, with the line of each name.
+fn outline(recipient: Recipient) -> Text {
+  match recipient {
+    :holder(name, line) => "{name.text}@{line}"
+    :split(usufruct, bare_ownership) => "<{outline(usufruct)} | {outline(bare_ownership)}>"
+    :group(group) => "[{group.entries.map(outline_entry).join(", ")}]"
+  }
+}
+
+fn outline_entry(entry: Entry) -> Text {
+  portion = match entry.portion {
+    :stated(fraction) => "{fraction}"
+    :remainder => "rest"
+    :equal => "="
+  }
+
+  "{portion} {outline(entry.recipient)}"
+}
+
+fn read(text: Str) -> Text {
+  outline(parse(text) catch e { return "{e.line}:{e.column} {e.message}" })
+}
+
+expect read("2/4 A;\nreste (B; C)") == "[1/2 A@1, rest [= B@2, = C@2]]"
+expect read(`{US A; NP (1/3 B; reste C)}`) == "[= <A@1 | [1/3 B@1, rest C@1]>]"
+expect read(`RESTE {us A; Np B}`) == "[rest <A@1 | B@1>]"
+expect read("1/2 Restem; Usa") == "[1/2 Restem@1, = Usa@1]"
+expect read("Jean-Éloi \t d’Arc\u{a0}; Mme. Œil") == "[= Jean-Éloi d’Arc@1, = Mme. Œil@1]"
+expect read("\u{feff}# reste X;\r\nA; # B;\rC # D") == "[= A@2, = C@2]"
+expect read("1/36893488147419103232 A") == "[1/36893488147419103232 A@1]"
+
+test "a mistake is reported where it is" {
+  expect read("") == `1:1 expected a name, '(' or '{'`
+  expect read("(A; B;)") == `1:7 expected a name, '(' or '{'`
+  expect read("-1/2 A") == `1:1 expected a name, '(' or '{'`
+  expect read("A;\n 1/0 B") == "2:2 this fraction divides by zero"
+  expect read("0.5 A") == "1:2 expected '/'"
+  expect read("1/ A") == "1:3 expected a number"
+  expect read("(Léa, B)") == "1:5 expected ';' or ')'"
+  expect read("A)") == "1:2 expected ';' or the end of the file"
+  expect read(`{NP A; US B}`) == "1:2 expected US"
+  expect read(`{US A}`) == "1:6 expected ';'"
+  expect read(`{US A; B}`) == "1:8 expected NP"
+  expect read(`{US A; NP B; C}`) == "1:12 expected '}'"
+  expect read(`{US A; NP ({US B; NP C})}`) == "1:12 only full ownership can be split into US and NP"
+}
+
+test "two entries never run together as one name" {
+  expect read("reste A reste B") == "1:9 expected ';' or the end of the file"
+  expect read("reste A 1/2 B") == "1:9 expected ';' or the end of the file"
+  expect read("A\nB") == "2:1 expected ';' or the end of the file"
+  expect read("A # note\u{2028}; B") == "1:9 expected ';' or the end of the file"
+}
+
+test "nesting that would overflow the stack is refused" {
+  expect read("(".repeat(100_000)).ends_with("the groups are nested too deeply")
+}
+
+test "case, apostrophes and how an accent is typed don't make another person" {
+  expect Name("Léa d’Arc").key == Name("LE\u{301}A D'ARC").key
+  expect Name("Léa").key != Name("Lea").key
+}
