@@ -20,3 +20,19 @@ pub spec fn minus(a: Ratio, b: Ratio) -> Ratio {
 pub spec fn times(a: Ratio, b: Ratio) -> Ratio {
   Ratio { top: a.top * b.top, bottom: a.bottom * b.bottom }
 }
+
+pub proof fn same_is_transitive(a: Ratio, b: Ratio, c: Ratio) {
+  require same(a, b), same(b, c)
+  claim same(a, c)
+}
+
+pub proof fn plus_keeps_same(a: Ratio, b: Ratio, c: Ratio, d: Ratio) {
+  require same(a, b), same(c, d)
+  claim same(plus(a, c), plus(b, d))
+}
+
+pub proof fn same_compares_alike(a: Ratio, b: Ratio) {
+  require same(a, b)
+  claim same(a, whole(1)) == same(b, whole(1))
+  claim is_above(a, whole(1)) == is_above(b, whole(1))
+}

@@ -1,0 +1,124 @@
+// Decides whether a file is refused. Every group has to give out exactly what it receives.
+import ./fraction { Fraction }
+import ./notation { Entry, Group, Recipient }
+import ./ratio { Ratio, is_above, plus, same, whole }
+
+pub type Fault =
+  | ambiguous             // It has more than one remainder.
+  | mixed                 // It has equal shares beside fractions or a remainder.
+  | unbalanced(Fraction)  // This is what its stated fractions add up to.
+
+pub data Problem { line: Int, fault: Fault }
+
+pub Problem is Shown {
+  fn text(self) -> Text {
+    "line {@line}: " + match @fault {
+      :ambiguous => "ambiguous: this group has more than one claim to the remainder"
+      :mixed => "this group mixes equal shares with fractions or a remainder"
+      :unbalanced(total) => "the fractions in this group add up to {total}, not 1"
+    }
+  }
+}
+
+pub spec fn stated_sum(entries: [Entry]) -> Ratio {
+  last = entries.last() else return whole(0)
+  before = stated_sum(entries[..entries.size - 1])
+  if last.portion is :stated(fraction) { plus(before, fraction.value()) } else { before }
+}
+
+spec fn remainder_count(group: Group) -> Int {
+  group.entries.count(entry => entry.portion is :remainder)
+}
+
+pub spec fn is_balanced(group: Group) -> Bool {
+  if group.entries.any(entry => entry.portion is :equal) {
+    return group.entries.all(entry => entry.portion is :equal)
+  }
+
+  match remainder_count(group) {
+    0 => same(stated_sum(group.entries), whole(1))
+    1 => not is_above(stated_sum(group.entries), whole(1))
+    else => false
+  }
+}
+
+pub spec fn is_balanced_throughout(recipient: Recipient) -> Bool {
+  match recipient {
+    :holder(_, _) => true
+    :split(usufruct, bare) => is_balanced_throughout(usufruct) and is_balanced_throughout(bare)
+    :group(group) => is_balanced(group)
+      and every entry in group.entries { is_balanced_throughout(entry.recipient) }
+  }
+}
+
+// Counts the groups, at any depth, that have two or more remainders.
+spec fn ambiguous_groups(recipient: Recipient) -> Int {
+  match recipient {
+    :holder(_, _) => 0
+    :split(usufruct, bare) => ambiguous_groups(usufruct) + ambiguous_groups(bare)
+    :group(group) => (if remainder_count(group) >= 2 { 1 } else { 0 })
+      + group.entries.sum(entry => ambiguous_groups(entry.recipient))
+  }
+}
+
+pub fn stated_total(entries: [Entry]) -> Fraction {
+  claim same(result.value(), stated_sum(entries))
+
+  var total = Fraction.zero()
+  for at, entry in entries {
+    invariant same(total.value(), stated_sum(entries[..at]))
+
+    if entry.portion is :stated(fraction) {
+      spec before = total.value()
+      total = total.add(fraction)
+      proof ratio.plus_keeps_same(
+        before,
+        stated_sum(entries[..at]),
+        fraction.value(),
+        fraction.value(),
+      )
+      proof ratio.same_is_transitive(
+        total.value(),
+        plus(before, fraction.value()),
+        plus(stated_sum(entries[..at]), fraction.value()),
+      )
+    }
+  }
+
+  total
+}
+
+fn fault_of(group: Group) -> Fault? {
+  claim (result is some(:ambiguous)) == (remainder_count(group) >= 2)
+  claim (result is none) == is_balanced(group)
+
+  remainders = group.entries.count(entry => entry.portion is :remainder)
+  if remainders > 1 { return :ambiguous }
+
+  equals = group.entries.count(entry => entry.portion is :equal)
+  if equals > 0 {
+    return if equals < group.entries.size { :mixed } else { none }
+  }
+
+  total = stated_total(group.entries)
+  proof ratio.same_compares_alike(total.value(), stated_sum(group.entries))
+  if total.is_above_one() or (remainders == 0 and not total.is_one()) { return :unbalanced(total) }
+  none
+}
+
+// Lists every faulty group, in the file's order, even one that's inside another.
+pub fn problems(recipient: Recipient) -> List<Problem> {
+  claim result.is_empty() == is_balanced_throughout(recipient)
+  claim result.count(problem => problem.fault is :ambiguous) == ambiguous_groups(recipient)
+
+  match recipient {
+    :holder(_, _) => []
+    :split(usufruct, bare) => problems(usufruct) + problems(bare)
+    :group(group) => {
+      var found = List<Problem>()
+      if fault_of(group) is some(fault) { found.push(Problem { line: group.line, fault }) }
+      for entry in group.entries { found.append(problems(entry.recipient)) }
+      found
+    }
+  }
+}
