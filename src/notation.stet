@@ -20,3 +20,8 @@ pub data Entry { portion: Portion, recipient: Recipient }
 
 // A whole file is a group too, which begins where its first entry does.
 pub data Group { line: Int, entries: List<Entry> }
+
+pub table Right  | title: Str {
+  usufruct       | "Usufruct"
+  bare_ownership | "Bare ownership"
+}

@@ -36,3 +36,8 @@ pub proof fn same_compares_alike(a: Ratio, b: Ratio) {
   claim same(a, whole(1)) == same(b, whole(1))
   claim is_above(a, whole(1)) == is_above(b, whole(1))
 }
+
+pub proof fn times_keeps_same(a: Ratio, b: Ratio, c: Ratio, d: Ratio) {
+  require same(a, b), same(c, d)
+  claim same(times(a, c), times(b, d))
+}

@@ -1,0 +1,136 @@
+// Each person's shares, kept together with the arithmetic that gives them.
+import ./fraction { Fraction }
+import ./notation { Name, Right }
+import ./ratio { Ratio, plus, same, times, whole }
+
+pub type Origin = stated | remainder | equal
+
+// The part of one group that an entry takes.
+pub data Step { fraction: Fraction, origin: Origin }
+
+// The steps from the whole property down to some entry.
+pub type Chain { pub readonly steps: List<Step>, pub readonly share: Fraction }
+  claim same(@share.value(), product(@steps))
+
+spec fn product(steps: [Step]) -> Ratio {
+  last = steps.last() else return whole(1)
+  times(product(steps[..steps.size - 1]), last.fraction.value())
+}
+
+pub fn Chain.new() -> Chain {
+  claim result.share.value() == whole(1)
+
+  Chain { steps: [], share: Fraction.one() }
+}
+
+pub fn Chain.then(self, step: Step) -> Chain {
+  claim same(result.share.value(), times(@share.value(), step.fraction.value()))
+
+  share = @share.mul(step.fraction)
+  spec factor = step.fraction.value()
+  proof ratio.times_keeps_same(@share.value(), product(@steps), factor, factor)
+  proof ratio.same_is_transitive(
+    share.value(),
+    times(@share.value(), factor),
+    times(product(@steps), factor),
+  )
+  Chain { steps: @steps + [step], share }
+}
+
+// One place where the file names a person.
+pub data Branch { line: Int, chain: Chain }
+
+// What one person has of one right.
+pub type Holding { pub readonly branches: List<Branch> = [], pub readonly share: Fraction }
+  claim same(@share.value(), sum_of_branches(@branches))
+
+spec fn sum_of_branches(branches: [Branch]) -> Ratio {
+  last = branches.last() else return whole(0)
+  plus(sum_of_branches(branches[..branches.size - 1]), last.chain.share.value())
+}
+
+fn Holding.new() -> Holding { Holding { share: Fraction.zero() } }
+
+fn Holding.add(edit self, branch: Branch) {
+  claim same(@share.value(), plus((old @share).value(), branch.chain.share.value()))
+
+  share = @share.add(branch.chain.share)
+  spec term = branch.chain.share.value()
+  proof ratio.plus_keeps_same(@share.value(), sum_of_branches(@branches), term, term)
+  proof ratio.same_is_transitive(
+    share.value(),
+    plus(@share.value(), term),
+    plus(sum_of_branches(@branches), term),
+  )
+  @share = share
+  @branches.push(branch)
+}
+
+pub data Holder { name: Text, usufruct: Holding, bare_ownership: Holding }
+
+pub fn Holder.holding(self, right: Right) -> edit Holding {
+  match right {
+    :usufruct => @usufruct
+    :bare_ownership => @bare_ownership
+  }
+}
+
+// The holders are found by their names' keys.
+pub type Register { pub readonly holders: Map<Text, Holder> }
+
+pub spec fn Register.held(self, key: Text, right: Right) -> Ratio {
+  if @holders.get(key) is some(holder) { holder.holding(right).share.value() } else { whole(0) }
+}
+
+pub fn Register.new() -> Register {
+  claim result.holders.is_empty()
+
+  Register { holders: Map() }
+}
+
+pub fn Register.credit(edit self, name: Name, right: Right, branch: Branch) {
+  claim same(
+    @held(name.key, right),
+    plus((old self).held(name.key, right), branch.chain.share.value()),
+  )
+  claim every key: Text {
+    every kind: Right {
+      if key != name.key or kind != right { @held(key, kind) == (old self).held(key, kind) }
+    }
+  }
+
+  edit holder = @holders.get_or_insert(name.key, Holder {
+    name: name.text,
+    usufruct: Holding(),
+    bare_ownership: Holding(),
+  })
+
+  holder.holding(right).add(branch)
+}
+
+pub spec fn sum_of_holders(holders: [Holder], right: Right) -> Ratio {
+  last = holders.last() else return whole(0)
+  plus(sum_of_holders(holders[..holders.size - 1], right), last.holding(right).share.value())
+}
+
+pub fn Register.total(self, right: Right) -> Fraction {
+  claim same(result.value(), sum_of_holders(@holders.values(), right))
+
+  holders = @holders.values()
+  var total = Fraction.zero()
+  for at, holder in holders {
+    invariant same(total.value(), sum_of_holders(holders[..at], right))
+
+    spec before = total.value()
+    spec term = holder.holding(right).share.value()
+    total = total.add(holder.holding(right).share)
+    proof ratio.plus_keeps_same(before, sum_of_holders(holders[..at], right), term, term)
+    proof ratio.same_is_transitive(
+      total.value(),
+      plus(before, term),
+      plus(sum_of_holders(holders[..at], right), term),
+    )
+  }
+
+  total
+}
