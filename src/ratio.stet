@@ -41,3 +41,61 @@ pub proof fn times_keeps_same(a: Ratio, b: Ratio, c: Ratio, d: Ratio) {
   require same(a, b), same(c, d)
   claim same(times(a, c), times(b, d))
 }
+
+pub proof fn rest_keeps_same(a: Ratio, b: Ratio) {
+  require same(a, b)
+  claim same(minus(whole(1), a), minus(whole(1), b))
+}
+
+proof fn times_distributes(a: Ratio, b: Ratio, c: Ratio) {
+  claim same(plus(times(a, b), times(a, c)), times(a, plus(b, c)))
+}
+
+proof fn plus_is_associative(a: Ratio, b: Ratio, c: Ratio) {
+  claim plus(plus(a, b), c) == plus(a, plus(b, c))
+}
+
+// Somebody who had `start` is given `first` of `share`, and then `second` of it.
+pub proof fn gifts_add_up(
+  start: Ratio,
+  middle: Ratio,
+  end: Ratio,
+  share: Ratio,
+  first: Ratio,
+  second: Ratio,
+) {
+  require same(middle, plus(start, times(share, first)))
+  require same(end, plus(middle, times(share, second)))
+  claim same(end, plus(start, times(share, plus(first, second))))
+
+  gift = times(share, second)
+  in_turn = plus(plus(start, times(share, first)), gift)
+  plus_keeps_same(middle, plus(start, times(share, first)), gift, gift)
+  same_is_transitive(end, plus(middle, gift), in_turn)
+  plus_is_associative(start, times(share, first), gift)
+  times_distributes(share, first, second)
+  plus_keeps_same(start, start, plus(times(share, first), gift), times(share, plus(first, second)))
+  same_is_transitive(end, in_turn, plus(start, times(share, plus(first, second))))
+}
+
+// Somebody who had `start` is given `gift` of `part`, which is itself `portion` of `share`.
+pub proof fn parts_multiply(
+  start: Ratio,
+  end: Ratio,
+  part: Ratio,
+  share: Ratio,
+  portion: Ratio,
+  gift: Ratio,
+) {
+  require same(part, times(share, portion))
+  require same(end, plus(start, times(part, gift)))
+  claim same(end, plus(start, times(share, times(portion, gift))))
+
+  times_keeps_same(part, times(share, portion), gift, gift)
+  plus_keeps_same(start, start, times(part, gift), times(share, times(portion, gift)))
+  same_is_transitive(
+    end,
+    plus(start, times(part, gift)),
+    plus(start, times(share, times(portion, gift))),
+  )
+}

@@ -1,0 +1,174 @@
+// Works out each person's shares from a parsed file.
+import ./faults { Problem, is_balanced_throughout, stated_sum }
+import ./fraction { Fraction }
+import ./notation { Entry, Group, Recipient, Right }
+import ./ratio { Ratio, minus, plus, same, times, whole }
+import ./register { Branch, Chain, Register, Step, sum_of_holders }
+
+pub data Refusal { problems: List<Problem> }
+
+// What the shorthand means: the part of one right that a recipient passes on to one person.
+spec fn due(recipient: Recipient, key: Text, right: Right) -> Ratio {
+  match recipient {
+    :holder(name, _) => whole(if name.key == key { 1 } else { 0 })
+    :split(usufruct, bare) => if right is :usufruct {
+      due(usufruct, key, right)
+    } else {
+      due(bare, key, right)
+    }
+    :group(group) => due_from(group, group.entries.size, key, right)
+  }
+}
+
+// What's due through the first `count` entries of a group.
+spec fn due_from(group: Group, count: Int, key: Text, right: Right) -> Ratio {
+  if count <= 0 or count > group.entries.size { return whole(0) }
+  entry = group.entries[count - 1]
+  plus(
+    due_from(group, count - 1, key, right),
+    times(portion_of(group, entry), due(entry.recipient, key, right)),
+  )
+}
+
+spec fn portion_of(group: Group, entry: Entry) -> Ratio {
+  require group.entries.size > 0
+
+  match entry.portion {
+    :stated(fraction) => fraction.value()
+    :remainder => minus(whole(1), stated_sum(group.entries))
+    :equal => Ratio { top: 1, bottom: group.entries.size }
+  }
+}
+
+// Returns what's left of a group after its stated fractions.
+pub fn remainder_of(group: Group) -> Fraction {
+  claim same(result.value(), minus(whole(1), stated_sum(group.entries)))
+
+  stated = faults.stated_total(group.entries)
+  proof ratio.rest_keeps_same(stated.value(), stated_sum(group.entries))
+  stated.rest() else panic("a group that gives out too much has been refused already")
+}
+
+fn step_to(group: Group, entry: Entry) -> Step {
+  require group.entries.size > 0
+  claim same(result.fraction.value(), portion_of(group, entry))
+
+  match entry.portion {
+    :stated(fraction) => Step { fraction, origin: :stated }
+    :remainder => Step { fraction: remainder_of(group), origin: :remainder }
+    :equal => Step { fraction: Fraction.one_in(group.entries.size), origin: :equal }
+  }
+}
+
+fn chain_to(chain: Chain, group: Group, entry: Entry) -> Chain {
+  require group.entries.size > 0
+  claim same(result.share.value(), times(chain.share.value(), portion_of(group, entry)))
+
+  step = step_to(group, entry)
+  longer = chain.then(step)
+  spec share = chain.share.value()
+  proof ratio.times_keeps_same(share, share, step.fraction.value(), portion_of(group, entry))
+  proof ratio.same_is_transitive(
+    longer.share.value(),
+    times(share, step.fraction.value()),
+    times(share, portion_of(group, entry)),
+  )
+  longer
+}
+
+spec fn gained(before: Register, after: Register, key: Text, right: Right, gift: Ratio) -> Bool {
+  same(after.held(key, right), plus(before.held(key, right), gift))
+}
+
+spec fn changed_only(before: Register, after: Register, right: Right) -> Bool {
+  every key: Text {
+    every other: Right {
+      other == right or after.held(key, other) == before.held(key, other)
+    }
+  }
+}
+
+// Gives out the chain's share of one right.
+fn distribute(edit register: Register, recipient: Recipient, right: Right, take chain: Chain) {
+  claim changed_only(old register, register, right)
+  claim every key: Text {
+    gained(
+      old register,
+      register,
+      key,
+      right,
+      times(chain.share.value(), due(recipient, key, right)),
+    )
+  }
+
+  spec share = chain.share.value()
+  match recipient {
+    :holder(name, line) => register.credit(name, right, Branch { line, chain })
+    :split(usufruct, bare) => match right {
+      :usufruct => distribute(edit register, usufruct, right, chain)
+      :bare_ownership => distribute(edit register, bare, right, chain)
+    }
+    :group(group) => for at, entry in group.entries {
+      invariant changed_only(old register, register, right)
+      invariant every key: Text {
+        gained(old register, register, key, right, times(share, due_from(group, at, key, right)))
+      }
+
+      longer = chain_to(chain, group, entry)
+      spec before = register
+      spec part = longer.share.value()
+      distribute(edit register, entry.recipient, right, longer)
+      prove every key: Text {
+        gained(
+          old register,
+          register,
+          key,
+          right,
+          times(share, due_from(group, at + 1, key, right)),
+        )
+      } by {
+        start = (old register).held(key, right)
+        (middle, end) = (before.held(key, right), register.held(key, right))
+        (portion, gift) = (portion_of(group, entry), due(entry.recipient, key, right))
+        earlier = due_from(group, at, key, right)
+        ratio.parts_multiply(middle, end, part, share, portion, gift)
+        ratio.gifts_add_up(start, middle, end, share, earlier, times(portion, gift))
+      }
+    }
+  }
+}
+
+pub fn resolve(file: Recipient) -> Register {
+  claim fails == not is_balanced_throughout(file)
+  claim if fails Refusal(refusal) { refusal.problems == faults.problems(file) }
+  claim if succeeds {
+    every key: Text {
+      every right: Right { same(result.held(key, right), due(file, key, right)) }
+    }
+  }
+
+  claim if succeeds {
+    every right: Right {
+      same(sum_of_holders(result.holders.values(), right), whole(1))
+    }
+  }
+
+  problems = faults.problems(file)
+  if not problems.is_empty() { fail Refusal { problems } }
+
+  var register = Register()
+  distribute(edit register, file, :usufruct, Chain())
+  distribute(edit register, file, :bare_ownership, Chain())
+  check_total(register, :usufruct)
+  check_total(register, :bare_ownership)
+  register
+}
+
+// If every group is balanced then so is the whole, so only a bug can make this panic.
+fn check_total(register: Register, right: Right) {
+  claim same(sum_of_holders(register.holders.values(), right), whole(1))
+
+  total = register.total(right)
+  proof ratio.same_compares_alike(total.value(), sum_of_holders(register.holders.values(), right))
+  if not total.is_one() { panic("the shares of a balanced file don't total one") }
+}
