@@ -4,7 +4,7 @@ import ./notation { Entry, Group, Recipient }
 import ./ratio { Ratio, is_above, plus, same, whole }
 
 pub type Fault =
-  | ambiguous             // It has more than one remainder.
+  | ambiguous(List<Int>)  // It has a remainder on each of these lines.
   | mixed                 // It has equal shares beside fractions or a remainder.
   | unbalanced(Fraction)  // This is what its stated fractions add up to.
 
@@ -13,7 +13,8 @@ pub data Problem { line: Int, fault: Fault }
 pub Problem is Shown {
   fn text(self) -> Text {
     "line {@line}: " + match @fault {
-      :ambiguous => "ambiguous: this group has more than one claim to the remainder"
+      :ambiguous(lines) => "ambiguous: this group's remainder is claimed "
+        + lines.map(line => "on line {line}").join(" and ")
       :mixed => "this group mixes equal shares with fractions or a remainder"
       :unbalanced(total) => "the fractions in this group add up to {total}, not 1"
     }
@@ -27,7 +28,7 @@ pub spec fn stated_sum(entries: [Entry]) -> Ratio {
 }
 
 spec fn remainder_count(group: Group) -> Int {
-  group.entries.count(entry => entry.portion is :remainder)
+  group.entries.count(entry => entry.portion is :remainder(_))
 }
 
 pub spec fn is_balanced(group: Group) -> Bool {
@@ -89,11 +90,11 @@ pub fn stated_total(entries: [Entry]) -> Fraction {
 }
 
 fn fault_of(group: Group) -> Fault? {
-  claim (result is some(:ambiguous)) == (remainder_count(group) >= 2)
+  claim (result is some(:ambiguous(_))) == (remainder_count(group) >= 2)
   claim (result is none) == is_balanced(group)
 
-  remainders = group.entries.count(entry => entry.portion is :remainder)
-  if remainders > 1 { return :ambiguous }
+  remainders = group.remainder_lines()
+  if remainders.size > 1 { return :ambiguous(remainders) }
 
   equals = group.entries.count(entry => entry.portion is :equal)
   if equals > 0 {
@@ -102,14 +103,17 @@ fn fault_of(group: Group) -> Fault? {
 
   total = stated_total(group.entries)
   proof ratio.same_compares_alike(total.value(), stated_sum(group.entries))
-  if total.is_above_one() or (remainders == 0 and not total.is_one()) { return :unbalanced(total) }
+  if total.is_above_one() or (remainders.is_empty() and not total.is_one()) {
+    return :unbalanced(total)
+  }
+
   none
 }
 
 // Lists every faulty group, in the file's order, even one that's inside another.
 pub fn problems(recipient: Recipient) -> List<Problem> {
   claim result.is_empty() == is_balanced_throughout(recipient)
-  claim result.count(problem => problem.fault is :ambiguous) == ambiguous_groups(recipient)
+  claim result.count(problem => problem.fault is :ambiguous(_)) == ambiguous_groups(recipient)
 
   match recipient {
     :holder(_, _) => []

@@ -10,13 +10,14 @@ test "a group that gives out exactly one has no fault" {
 
 test "two remainders are ambiguous, whatever else is true of their group" {
   others = each("", "1/2 C;", "1/1 C;", "3/2 C;", "C;")
-  expect found("{others} reste A; reste {each("A", "B")}") == ["1 ambiguous"]
+  expect found("{others} reste A; reste {each("A", "B")}") == ["1 ambiguous([1, 1])"]
 }
 
 test "two remainders are found wherever they are" {
-  expect found("1/1 A; 0/1\n(reste B; reste C)") == ["2 ambiguous"]
-  expect found("3/2 A; reste\n(reste B; reste C)") == ["1 unbalanced(3/2)", "2 ambiguous"]
-  expect found("\{US (reste A; reste B);\nNP (reste A; reste B)}") == ["1 ambiguous", "2 ambiguous"]
+  expect found("1/1 A; 0/1\n(reste B; reste C)") == ["2 ambiguous([2, 2])"]
+  expect found("3/2 A; reste\n(reste B; reste C)") == ["1 unbalanced(3/2)", "2 ambiguous([2, 2])"]
+  expect found("\{US (reste A; reste B);\nNP (reste A; reste B)}")
+    == ["1 ambiguous([1, 1])", "2 ambiguous([2, 2])"]
 }
 
 test "remainders in different groups aren't ambiguous" {

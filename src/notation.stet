@@ -9,7 +9,7 @@ pub data Name {
 
 pub fn Name.new(text: Str) -> Name { Name { text, key: unicode.name_key(text.replace("’", "'")) } }
 
-pub type Portion = stated(Fraction) | remainder | equal
+pub type Portion = stated(Fraction) | remainder(line: Int) | equal
 
 pub type Recipient =
   | holder(name: Name, line: Int)
@@ -20,6 +20,12 @@ pub data Entry { portion: Portion, recipient: Recipient }
 
 // A whole file is a group too, which begins where its first entry does.
 pub data Group { line: Int, entries: List<Entry> }
+
+pub fn Group.remainder_lines(self) -> List<Int> {
+  claim result.size == @entries.count(entry => entry.portion is :remainder(_))
+
+  @entries.filter_map(entry => if entry.portion is :remainder(line) { line } else { none })
+}
 
 pub table Right  | title: Str {
   usufruct       | "Usufruct"

@@ -60,7 +60,7 @@ fn Parser.number(edit self) -> Nat {
 }
 
 fn Parser.portion(edit self) -> Portion {
-  if @eat_keyword("reste") { return :remainder }
+  if @eat_keyword("reste") { return :remainder(@lines.line_at(@input.offset())) }
   if @input.peek_byte() is not some('0'..='9') { return :equal }
 
   start = @input.offset()

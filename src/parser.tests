@@ -10,7 +10,7 @@ fn outline(recipient: Recipient) -> Text {
 fn outline_entry(entry: Entry) -> Text {
   portion = match entry.portion {
     :stated(fraction) => "{fraction}"
-    :remainder => "rest"
+    :remainder(line) => "rest@{line}"
     :equal => "="
   }
 
@@ -21,9 +21,9 @@ fn read(text: Str) -> Text {
   outline(parse(text) catch e { return "{e.line}:{e.column} {e.message}" })
 }
 
-expect read("2/4 A;\nreste (B; C)") == "[1/2 A@1, rest [= B@2, = C@2]]"
-expect read(`{US A; NP (1/3 B; reste C)}`) == "[= <A@1 | [1/3 B@1, rest C@1]>]"
-expect read(`RESTE {us A; Np B}`) == "[rest <A@1 | B@1>]"
+expect read("2/4 A;\nreste (B; C)") == "[1/2 A@1, rest@2 [= B@2, = C@2]]"
+expect read(`{US A; NP (1/3 B; reste C)}`) == "[= <A@1 | [1/3 B@1, rest@1 C@1]>]"
+expect read(`RESTE {us A; Np B}`) == "[rest@1 <A@1 | B@1>]"
 expect read("1/2 Restem; Usa") == "[1/2 Restem@1, = Usa@1]"
 expect read("Jean-Éloi \t d’Arc\u{a0}; Mme. Œil") == "[= Jean-Éloi d’Arc@1, = Mme. Œil@1]"
 expect read("\u{feff}# reste X;\r\nA; # B;\rC # D") == "[= A@2, = C@2]"

@@ -35,7 +35,7 @@ spec fn portion_of(group: Group, entry: Entry) -> Ratio {
 
   match entry.portion {
     :stated(fraction) => fraction.value()
-    :remainder => minus(whole(1), stated_sum(group.entries))
+    :remainder(_) => minus(whole(1), stated_sum(group.entries))
     :equal => Ratio { top: 1, bottom: group.entries.size }
   }
 }
@@ -55,7 +55,7 @@ fn step_to(group: Group, entry: Entry) -> Step {
 
   match entry.portion {
     :stated(fraction) => Step { fraction, origin: :stated }
-    :remainder => Step { fraction: remainder_of(group), origin: :remainder }
+    :remainder(_) => Step { fraction: remainder_of(group), origin: :remainder }
     :equal => Step { fraction: Fraction.one_in(group.entries.size), origin: :equal }
   }
 }

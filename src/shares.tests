@@ -32,7 +32,7 @@ test "halving a hundred times loses nothing" {
 
 test "a faulty file gives nobody anything" {
   expect shares("reste A; reste B") fails Refusal {
-    problems: [Problem { line: 1, fault: :ambiguous }],
+    problems: [Problem { line: 1, fault: :ambiguous([1, 1]) }],
   }
 
   expect shares(`{US A; NP (1/2 B)}`) fails Refusal { .. }

@@ -1,0 +1,94 @@
+// These tests run the real main on a simulated machine.
+import server/scenarios { CommandResult, run_command }
+
+fn with_file(text: Str, scene: fn()) {
+  scenarios.run(main, autostart: false, files: [("in", text)], scene)
+}
+
+const varenne = """
+  # The Varennes' house.
+  1/2 Odile;
+  1/10 Marc;
+  reste \{
+    US Odile;
+    NP (Marc; Léa; (Hugo; Inès))
+  }
+  """
+
+const varenne_report = """
+  Holder  Usufruct  Bare ownership
+  Odile   9/10      1/2
+  Marc    1/10      7/30
+  Léa     0         2/15
+  Hugo    0         1/15
+  Inès    0         1/15
+
+  Remainders
+    line 4: 1 - 1/2 - 1/10 = 2/5
+
+  Usufruct
+    Odile
+      line 2: 1/2
+      line 5: 2/5 (remainder)
+      sum: 1/2 + 2/5 = 9/10
+    Marc
+      line 3: 1/10
+    total: 9/10 + 1/10 = 1
+
+  Bare ownership
+    Odile
+      line 2: 1/2
+    Marc
+      line 3: 1/10
+      line 6: 2/5 (remainder) × 1/3 (equal) = 2/15
+      sum: 1/10 + 2/15 = 7/30
+    Léa
+      line 6: 2/5 (remainder) × 1/3 (equal) = 2/15
+    Hugo
+      line 6: 2/5 (remainder) × 1/3 (equal) × 1/2 (equal) = 1/15
+    Inès
+      line 6: 2/5 (remainder) × 1/3 (equal) × 1/2 (equal) = 1/15
+    total: 1/2 + 7/30 + 2/15 + 1/15 + 1/15 = 1
+
+  """
+
+test "each holder's shares are printed with their arithmetic" with scenarios {
+  with_file(varenne, () => {
+    expect run_command("in") == CommandResult { stdout: varenne_report }
+  })
+}
+
+test "a sole owner needs no arithmetic" with scenarios {
+  with_file("Odile", () => {
+    expect run_command("in").stdout.contains("\n\nUsufruct\n  Odile\n    line 1: 1\n  total: 1\n")
+  })
+}
+
+test "a refused file prints every reason, and no shares" with scenarios {
+  stderr = """
+    shares: refused: line 1: the fractions in this group add up to 5/6, not 1
+    shares: refused: line 2: ambiguous: this group's remainder is claimed on line 2 and on line 3
+    shares: refused: line 4: this group mixes equal shares with fractions or a remainder
+
+    """
+  with_file("1/2\n(reste A;\nreste B);\n1/3 (1/2 C; D)", () => {
+    expect run_command("in") == CommandResult { exit_code: 1, stderr }
+  })
+}
+
+test "a syntax error refuses the file" with scenarios {
+  stderr = "shares: refused: line 1, column 1: this fraction divides by zero\n"
+  with_file("1/0 A", () => {
+    expect run_command("in") == CommandResult { exit_code: 1, stderr }
+  })
+}
+
+test "a file that can't be read exits with 2" with scenarios {
+  with_file("", () => {
+    expect run_command("x")
+      == CommandResult { exit_code: 2, stderr: "shares: \"x\": no such file or folder\n" }
+
+    scenarios.write_file("latin1", concat(["L", [0xe9], "a"]))
+    expect run_command("latin1").exit_code == 2
+  })
+}

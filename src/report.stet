@@ -1,0 +1,88 @@
+// Lays out each holder's shares, and the arithmetic behind them.
+import unicode
+import ./notation { Group, Recipient, Right }
+import ./register { Branch, Holding, Register, Step }
+import ./shares
+
+fn summary(register: Register) -> Text {
+  var rows: List<List<Text>> = [["Holder", Right.usufruct.title, Right.bare_ownership.title]]
+  for _, holder in register.holders {
+    rows.push([holder.name, "{holder.usufruct.share}", "{holder.bare_ownership.share}"])
+  }
+
+  unicode.format_table(rows, [])
+}
+
+fn remainder_line(group: Group, line: Int) -> Text {
+  var terms: List<Text> = ["1"]
+  for entry in group.entries {
+    if entry.portion is :stated(fraction) { terms.push("{fraction}") }
+  }
+
+  "  line {line}: {equation(terms, "-", "{shares.remainder_of(group)}")}\n"
+}
+
+fn add_remainders(edit out: Text, recipient: Recipient) {
+  match recipient {
+    :holder(_, _) => {}
+    :split(usufruct, bare) => {
+      add_remainders(edit out, usufruct)
+      add_remainders(edit out, bare)
+    }
+    :group(group) => {
+      for line in group.remainder_lines() { out.add(remainder_line(group, line)) }
+      for entry in group.entries { add_remainders(edit out, entry.recipient) }
+    }
+  }
+}
+
+// A single term is its own answer, so it stands alone.
+fn equation(terms: [Text], operator: Str, answer: Str) -> Text {
+  match terms {
+    [] => answer
+    [term] => term
+    else => "{terms.join(" {operator} ")} = {answer}"
+  }
+}
+
+fn step_text(step: Step) -> Text {
+  match step.origin {
+    :stated => "{step.fraction}"
+    :remainder => "{step.fraction} (remainder)"
+    :equal => "{step.fraction} (equal)"
+  }
+}
+
+fn branch_line(branch: Branch) -> Text {
+  // An entry that's alone in its group, with no fraction, divides nothing.
+  steps = branch.chain.steps.filter(step => not (step.origin is :equal and step.fraction.is_one()))
+  "    line {branch.line}: {equation(steps.map(step_text), "×", "{branch.chain.share}")}\n"
+}
+
+fn holding_lines(holding: Holding) -> Text {
+  lines = holding.branches.map(branch_line).join("")
+  if holding.branches.size == 1 { return lines }
+  terms = holding.branches.map(branch => "{branch.chain.share}")
+  lines + "    sum: {equation(terms, "+", "{holding.share}")}\n"
+}
+
+fn arithmetic(register: Register, right: Right) -> Text {
+  var out = "{right.title}\n", terms = List<Text>()
+  for _, holder in register.holders {
+    holding = holder.holding(right)
+    if holding.branches.is_empty() { continue }
+    out.add("  {holder.name}\n{holding_lines(holding)}")
+    terms.push("{holding.share}")
+  }
+
+  out + "  total: {equation(terms, "+", "{register.total(right)}")}\n"
+}
+
+// `register` has to be what `file` resolved to.
+pub fn text(file: Recipient, register: Register) -> Text {
+  var sections: List<Text> = [summary(register)], remainders = ""
+  add_remainders(edit remainders, file)
+  if not remainders.is_empty() { sections.push("Remainders\n{remainders}") }
+  for right in Right.all { sections.push(arithmetic(register, right)) }
+  sections.join("\n")
+}
