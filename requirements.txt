@@ -1,0 +1,1 @@
+# files: legacy/old_reader.py legacy/old_writer.py
