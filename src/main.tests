@@ -1,5 +1,8 @@
 // These tests run the real main on a simulated machine.
+import big { Nat }
+import glue
 import server/scenarios { CommandResult, run_command }
+import ./old { Old }
 
 fn with_file(text: Str, scene: fn()) {
   scenarios.run(main, autostart: false, files: [("in", text)], scene)
@@ -50,6 +53,10 @@ const varenne_report = """
       line 6: 2/5 (remainder) × 1/3 (equal) × 1/2 (equal) = 1/15
     total: 1/2 + 7/30 + 2/15 + 1/15 + 1/15 = 1
 
+  Comparison
+    old reader: same shares
+    rewritten file: same shares
+
   """
 
 test "each holder's shares are printed with their arithmetic" with scenarios {
@@ -69,6 +76,7 @@ test "a refused file prints every reason, and no shares" with scenarios {
     shares: refused: line 1: the fractions in this group add up to 5/6, not 1
     shares: refused: line 2: ambiguous: this group's remainder is claimed on line 2 and on line 3
     shares: refused: line 4: this group mixes equal shares with fractions or a remainder
+    shares: the old reader refuses it too
 
     """
   with_file("1/2\n(reste A;\nreste B);\n1/3 (1/2 C; D)", () => {
@@ -78,6 +86,7 @@ test "a refused file prints every reason, and no shares" with scenarios {
 
 test "a syntax error refuses the file" with scenarios {
   stderr = "shares: refused: line 1, column 1: this fraction divides by zero\n"
+    + "shares: the old reader refuses it too\n"
   with_file("1/0 A", () => {
     expect run_command("in") == CommandResult { exit_code: 1, stderr }
   })
@@ -90,5 +99,63 @@ test "a file that can't be read exits with 2" with scenarios {
 
     scenarios.write_file("latin1", concat(["L", [0xe9], "a"]))
     expect run_command("latin1").exit_code == 2
+  })
+}
+
+// Stands in for old code that has gone wrong. It reads every file as belonging to one person.
+shared type FakeOld { owner: Text = "A", rewritten: Text = "A" }
+
+FakeOld is Old {
+  fn read(self, _text: Str) -> List<old.Holder> {
+    if @owner == "refuse" { fail old.Refused { reason: "no" } }
+    if @owner == "raise" { fail glue.LibraryError { message: "KeyError" } }
+    all = old.Share { numerator: Nat.from_u64(1), denominator: Nat.from_u64(1) }
+    [old.Holder { name: @owner, usufruct: all, bare_ownership: all }]
+  }
+
+  fn rewrite(self, _text: Str) -> Text {
+    if @rewritten == "refuse" { fail old.Refused { reason: "no" } }
+    if @rewritten == "raise" { fail glue.LibraryError { message: "KeyError" } }
+    @rewritten
+  }
+}
+
+fn expect_unconfirmed(fake: FakeOld, findings: [Str]) {
+  with Old = fake {
+    with_file("A", () => {
+      ran = run_command("in")
+      expect ran.exit_code == 3 and ran.stdout.starts_with("Holder")
+      expect ran.stdout.ends_with("\nComparison\n  {findings.join("\n  ")}\n")
+    })
+  }
+}
+
+test "an old reader that disagrees or fails is reported" with scenarios {
+  (owner, findings) = each(
+    ("B", "DIFFERS: adds B\n  old reader: DIFFERS: leaves out A"),
+    ("refuse", "DIFFERS: refused: no"),
+    ("raise", "NOT COMPARED: KeyError"),
+  )
+  expect_unconfirmed(FakeOld { owner }, ["old reader: {findings}", "rewritten file: same shares"])
+}
+
+test "a rewritten file that disagrees or fails is reported" with scenarios {
+  (rewritten, finding) = each(
+    ("1/1 A; reste B", "DIFFERS: adds B"),
+    ("1/2 A", "DIFFERS: refused: line 1: the fractions in this group add up to 1/2, not 1"),
+    ("refuse", "DIFFERS: refused: no"),
+    ("raise", "NOT COMPARED: KeyError"),
+  )
+  expect_unconfirmed(FakeOld { rewritten }, [
+    "old reader: same shares",
+    "rewritten file: {finding}",
+  ])
+}
+
+test "a file stays refused even if the old reader accepts it" with scenarios, Old = FakeOld {} {
+  with_file("reste A; reste A", () => {
+    ran = run_command("in")
+    expect ran.exit_code == 1 and ran.stdout == ""
+    expect ran.stderr.ends_with("shares: the old reader accepts it\n")
   })
 }

@@ -1,5 +1,6 @@
 // Lays out each holder's shares, and the arithmetic behind them.
 import unicode
+import ./crosscheck { Comparison, Verdict }
 import ./notation { Group, Recipient, Right }
 import ./register { Branch, Holding, Register, Step }
 import ./shares
@@ -79,10 +80,27 @@ fn arithmetic(register: Register, right: Right) -> Text {
 }
 
 // `register` has to be what `file` resolved to.
-pub fn text(file: Recipient, register: Register) -> Text {
+pub fn shares_text(file: Recipient, register: Register) -> Text {
   var sections: List<Text> = [summary(register)], remainders = ""
   add_remainders(edit remainders, file)
   if not remainders.is_empty() { sections.push("Remainders\n{remainders}") }
   for right in Right.all { sections.push(arithmetic(register, right)) }
   sections.join("\n")
+}
+
+fn verdict_lines(subject: Str, verdict: Verdict) -> Text {
+  findings: List<Text> = match verdict {
+    :same => ["same shares"]
+    :different(differences) => differences.map(difference => "DIFFERS: {difference}")
+    :refused(reason) => ["DIFFERS: refused: {reason}"]
+    :broken(reason) => ["NOT COMPARED: {reason}"]
+  }
+
+  findings.map(finding => "  {subject}: {finding}\n").join("")
+}
+
+pub fn comparison_text(comparison: Comparison) -> Text {
+  "Comparison\n"
+    + verdict_lines("old reader", comparison.old_reader)
+    + verdict_lines("rewritten file", comparison.rewritten_file)
 }
