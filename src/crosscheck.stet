@@ -13,7 +13,7 @@ pub type Verdict =
   | refused(reason: Text)
   | broken(reason: Text)  // The Python code raised an exception that it doesn't mean to.
 
-pub data Comparison { old_reader: Verdict, rewritten_file: Verdict }
+pub data Comparison { old_reader: Verdict, rewritten_file: Verdict, rewritten_text: Text? }
 
 pub fn Comparison.agrees(self) -> Bool { @old_reader is :same and @rewritten_file is :same }
 
@@ -45,23 +45,27 @@ fn check_old_reader(text: Str, register: Register) -> Verdict {
   verdict(register, rows)
 }
 
-fn check_rewritten_file(text: Str, register: Register) -> Verdict {
-  reading = reader.read(Old.rewrite(text)) catch e {
-    return match e {
-      reader.Refused(refusal) => :refused(refusal.reasons.join("; "))
-      old.Refused(refusal) => :refused(refusal.reason)
-      glue.LibraryError(error) => :broken(error.message)
-    }
-  }
-
+fn check_rewritten_file(rewritten: Str, register: Register) -> Verdict {
+  reading = reader.read(rewritten) catch refusal { return :refused(refusal.reasons.join("; ")) }
   verdict(register, compare.rows_of(reading.register))
 }
 
 // `register` is what the new reader made of `text`.
 pub fn run(text: Str, register: Register) -> Comparison {
+  old_reader = check_old_reader(text, register)
+  rewritten = Old.rewrite(text) catch e {
+    rewritten_file: Verdict = match e {
+      old.Refused(refusal) => :refused(refusal.reason)
+      glue.LibraryError(error) => :broken(error.message)
+    }
+
+    return Comparison { old_reader, rewritten_file, rewritten_text: none }
+  }
+
   Comparison {
-    old_reader: check_old_reader(text, register),
-    rewritten_file: check_rewritten_file(text, register),
+    old_reader,
+    rewritten_file: check_rewritten_file(rewritten, register),
+    rewritten_text: rewritten,
   }
 }
 

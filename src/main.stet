@@ -4,11 +4,17 @@ import ./crosscheck
 import ./reader
 import ./report
 
+// Its only way to write never replaces a file.
+claim never uses files except [files.read, io.save_new]
+
 // Reads a notary's shorthand, and prints each holder's shares with the arithmetic. Compares them
 // with the old reader's, and with those in the file as the old writer rewrites it.
-data Options { file: cli.File }
+data Options {
+  file: cli.File,
+  rewrite: cli.File?,  // save the rewritten file under this new name, if everything agrees
+}
 
-Options is cli.Cli { file as "FILE" }
+Options is cli.Cli { file as "FILE", rewrite as "--rewrite OUT" }
 
 table Outcome | exit_code: u8 {
   agreed      | 0
@@ -18,6 +24,8 @@ table Outcome | exit_code: u8 {
 }
 
 fn run(options: Options) -> Outcome {
+  claim before io.save_new(_, _, _) { crosscheck.Comparison.agrees returned true }
+
   text = io.read_text(options.file.path())
   reading = reader.read(text) catch refusal {
     for reason in refusal.reasons { io.print_error("shares: refused: {reason}") }
@@ -28,7 +36,16 @@ fn run(options: Options) -> Outcome {
   comparison = crosscheck.run(text, reading.register)
   io.write_stdout(report.shares_text(reading.file, reading.register))
   io.write_stdout("\n" + report.comparison_text(comparison))
-  if comparison.agrees() { :agreed } else { :unconfirmed }
+  if not comparison.agrees() {
+    if options.rewrite is some(out) { io.print_error("shares: {out} wasn't saved") }
+    return :unconfirmed
+  }
+
+  if options.rewrite is some(out) {
+    io.save_new(out.path(), comparison.rewritten_text else panic("it was compared, so it exists"))
+  }
+
+  :agreed
 }
 
 fn main() -> u8 {

@@ -1,7 +1,9 @@
 // These tests run the real main on a simulated machine.
 import big { Nat }
 import glue
-import server/scenarios { CommandResult, run_command }
+import server/scenarios {
+  CommandResult, check_all_or_nothing, check_concurrent, read_file, run_command,
+}
 import ./old { Old }
 
 fn with_file(text: Str, scene: fn()) {
@@ -102,6 +104,28 @@ test "a file that can't be read exits with 2" with scenarios {
   })
 }
 
+test "--rewrite saves a file that reads the same" with scenarios {
+  with_file("2/4 A;RESTE(B;C) # A comment.", () => {
+    expect run_command("in --rewrite out").exit_code == 0
+    expect read_file("out") == "1/2 A;\nreste (B; C)\n"
+    expect run_command("out").exit_code == 0
+  })
+}
+
+test "--rewrite never replaces a file" with scenarios {
+  with_file("2/2 A", () => {
+    scenarios.write_file("other", "B")
+    expect run_command("in --rewrite {each("in", "other")}").exit_code == 2
+    expect read_file("in") == "2/2 A" and read_file("other") == "B"
+  })
+}
+
+test "a refused file isn't rewritten" with scenarios {
+  with_file("1/2 A", () => {
+    expect run_command("in --rewrite out").exit_code == 1 and read_file("out") is none
+  })
+}
+
 // Stands in for old code that has gone wrong. It reads every file as belonging to one person.
 shared type FakeOld { owner: Text = "A", rewritten: Text = "A" }
 
@@ -123,8 +147,9 @@ FakeOld is Old {
 fn expect_unconfirmed(fake: FakeOld, findings: [Str]) {
   with Old = fake {
     with_file("A", () => {
-      ran = run_command("in")
+      ran = run_command("in --rewrite out")
       expect ran.exit_code == 3 and ran.stdout.starts_with("Holder")
+      expect ran.stderr == "shares: out wasn't saved\n" and read_file("out") is none
       expect ran.stdout.ends_with("\nComparison\n  {findings.join("\n  ")}\n")
     })
   }
@@ -158,4 +183,13 @@ test "a file stays refused even if the old reader accepts it" with scenarios, Ol
     expect ran.exit_code == 1 and ran.stdout == ""
     expect ran.stderr.ends_with("shares: the old reader accepts it\n")
   })
+}
+
+test "a crash or a failing disk leaves the whole rewritten file or none"
+    with scenarios, Old = FakeOld {} {
+  with_file("A", () => check_all_or_nothing("in --rewrite out"))
+}
+
+test "of two runs that save under one name, only one succeeds" with scenarios, Old = FakeOld {} {
+  with_file("A", () => check_concurrent("in --rewrite out", "in --rewrite out"))
 }
