@@ -67,6 +67,7 @@ pub fn stated_total(entries: [Entry]) -> Fraction {
 
   var total = Fraction.zero()
   for at, entry in entries {
+    // The total is reduced and the spec's sum isn't, so the steps below carry `same` across `plus`.
     invariant same(total.value(), stated_sum(entries[..at]))
 
     if entry.portion is :stated(fraction) {

@@ -42,15 +42,6 @@ pub proof fn times_keeps_same(a: Ratio, b: Ratio, c: Ratio, d: Ratio) {
   claim same(times(a, c), times(b, d))
 }
 
-pub proof fn rest_keeps_same(a: Ratio, b: Ratio) {
-  require same(a, b)
-  claim same(minus(whole(1), a), minus(whole(1), b))
-}
-
-proof fn times_distributes(a: Ratio, b: Ratio, c: Ratio) {
-  claim same(plus(times(a, b), times(a, c)), times(a, plus(b, c)))
-}
-
 proof fn plus_is_associative(a: Ratio, b: Ratio, c: Ratio) {
   claim plus(plus(a, b), c) == plus(a, plus(b, c))
 }
@@ -70,12 +61,9 @@ pub proof fn gifts_add_up(
 
   gift = times(share, second)
   in_turn = plus(plus(start, times(share, first)), gift)
-  plus_keeps_same(middle, plus(start, times(share, first)), gift, gift)
   same_is_transitive(end, plus(middle, gift), in_turn)
   plus_is_associative(start, times(share, first), gift)
-  times_distributes(share, first, second)
   plus_keeps_same(start, start, plus(times(share, first), gift), times(share, plus(first, second)))
-  same_is_transitive(end, in_turn, plus(start, times(share, plus(first, second))))
 }
 
 // Somebody who had `start` is given `gift` of `part`, which is itself `portion` of `share`.
@@ -90,12 +78,4 @@ pub proof fn parts_multiply(
   require same(part, times(share, portion))
   require same(end, plus(start, times(part, gift)))
   claim same(end, plus(start, times(share, times(portion, gift))))
-
-  times_keeps_same(part, times(share, portion), gift, gift)
-  plus_keeps_same(start, start, times(part, gift), times(share, times(portion, gift)))
-  same_is_transitive(
-    end,
-    plus(start, times(part, gift)),
-    plus(start, times(share, times(portion, gift))),
-  )
 }

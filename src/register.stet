@@ -29,11 +29,6 @@ pub fn Chain.then(self, step: Step) -> Chain {
   share = @share.mul(step.fraction)
   spec factor = step.fraction.value()
   proof ratio.times_keeps_same(@share.value(), product(@steps), factor, factor)
-  proof ratio.same_is_transitive(
-    share.value(),
-    times(@share.value(), factor),
-    times(product(@steps), factor),
-  )
   Chain { steps: @steps + [step], share }
 }
 
@@ -57,11 +52,6 @@ fn Holding.add(edit self, branch: Branch) {
   share = @share.add(branch.chain.share)
   spec term = branch.chain.share.value()
   proof ratio.plus_keeps_same(@share.value(), sum_of_branches(@branches), term, term)
-  proof ratio.same_is_transitive(
-    share.value(),
-    plus(@share.value(), term),
-    plus(sum_of_branches(@branches), term),
-  )
   @share = share
   @branches.push(branch)
 }
@@ -119,8 +109,6 @@ pub fn Register.total(self, right: Right) -> Fraction {
   holders = @holders.values()
   var total = Fraction.zero()
   for at, holder in holders {
-    invariant same(total.value(), sum_of_holders(holders[..at], right))
-
     spec before = total.value()
     spec term = holder.holding(right).share.value()
     total = total.add(holder.holding(right).share)

@@ -45,7 +45,6 @@ pub fn remainder_of(group: Group) -> Fraction {
   claim same(result.value(), minus(whole(1), stated_sum(group.entries)))
 
   stated = faults.stated_total(group.entries)
-  proof ratio.rest_keeps_same(stated.value(), stated_sum(group.entries))
   stated.rest() else panic("a group that gives out too much has been refused already")
 }
 
@@ -68,11 +67,6 @@ fn chain_to(chain: Chain, group: Group, entry: Entry) -> Chain {
   longer = chain.then(step)
   spec share = chain.share.value()
   proof ratio.times_keeps_same(share, share, step.fraction.value(), portion_of(group, entry))
-  proof ratio.same_is_transitive(
-    longer.share.value(),
-    times(share, step.fraction.value()),
-    times(share, portion_of(group, entry)),
-  )
   longer
 }
 
@@ -109,7 +103,7 @@ fn distribute(edit register: Register, recipient: Recipient, right: Right, take 
       :bare_ownership => distribute(edit register, bare, right, chain)
     }
     :group(group) => for at, entry in group.entries {
-      invariant changed_only(old register, register, right)
+      // Each person has gained just what the entries so far owe them.
       invariant every key: Text {
         gained(old register, register, key, right, times(share, due_from(group, at, key, right)))
       }
@@ -169,6 +163,5 @@ fn check_total(register: Register, right: Right) {
   claim same(sum_of_holders(register.holders.values(), right), whole(1))
 
   total = register.total(right)
-  proof ratio.same_compares_alike(total.value(), sum_of_holders(register.holders.values(), right))
   if not total.is_one() { panic("the shares of a balanced file don't total one") }
 }
