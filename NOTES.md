@@ -20,3 +20,18 @@
 6. None of my files is ever overwritten.
 
 ## Other rules
+- A name is one or more words on one line. A word begins with a letter, and may also have accents,
+  hyphens, periods and apostrophes, but no digits.
+- `reste`, `US` and `NP` may be in any case, and can't be a word of a name.
+- Names are one person if they differ only in case, spacing, a curly apostrophe or how an accent is
+  encoded. Accents count, so Léa and Lea are two people. Namesakes need different names.
+- Holders of usufruct are listed first, and then the others, each in the file's order and under the
+  first spelling that's met that way.
+- A share is always written as a fraction, such as `1/1`. `0/1` is allowed, and there's no limit on
+  the digits. The report shows fractions in lowest terms.
+- A semicolon after a group's last entry is refused, since a name may be missing there.
+- No-break spaces are spaces, and a byte-order mark is skipped. Lines are counted by line feeds.
+- A refusal lists every faulty group, or else the first syntax error. It ends by saying what the old
+  reader makes of the file, which doesn't change the exit code.
+- Brackets may nest 999 deep. A deeper file is refused, to keep within the stack and memory.
+- If `--rewrite` can't save, the report is still printed, and the exit code is 2.
