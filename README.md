@@ -62,6 +62,7 @@ The arithmetic follows, as in Marc's bare ownership:
 **Proved,** for any file once it has been parsed:
 - Each person's share of each right is exactly what the shorthand gives them, summed over all the
   branches that name them. Neither right is ever counted as the other.
+- The shares of each right total exactly one.
 - The file is refused exactly when some group has two remainders, mixes equal shares with others, or
   doesn't add up to one. The refusal has one "ambiguous" reason for each group with two or more
   remainders, whatever is wrong with that group or any other.
@@ -70,8 +71,7 @@ The arithmetic follows, as in Marc's bare ownership:
   each, with the same fractions.
 - The only way that the command writes a file is a library call that refuses a name that's taken.
 
-**Checked on every run:** before any share is printed, each right's shares are added up, and the
-program stops unless they total exactly one. Reducing a fraction is checked not to change its value.
+**Checked on every run:** reducing a fraction is checked not to change its value.
 
 **Only tested:** parsing, deciding which spellings are one person, that fractions are in lowest
 terms, turning shares and refusals into text and exit codes, the line numbers, fetching the lists

@@ -31,3 +31,7 @@ pub table Right  | title: Str {
   usufruct       | "Usufruct"
   bare_ownership | "Bare ownership"
 }
+
+pub spec fn Right.other(self) -> Right {
+  if self is :usufruct { :bare_ownership } else { :usufruct }
+}

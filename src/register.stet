@@ -1,4 +1,6 @@
 // Each person's shares, kept together with the arithmetic that gives them.
+part proofs/register
+
 import ./fraction { Fraction }
 import ./notation { Name, Right }
 import ./ratio { Ratio, plus, same, times, whole }
@@ -89,6 +91,10 @@ pub fn Register.credit(edit self, name: Name, right: Right, branch: Branch) {
     }
   }
 
+  claim same(@given_out(right), plus((old self).given_out(right), branch.chain.share.value()))
+  claim @given_out(right.other()) == (old self).given_out(right.other())
+
+  spec before = @holders.values()
   edit holder = @holders.get_or_insert(name.key, Holder {
     name: name.text,
     usufruct: Holding(),
@@ -96,15 +102,23 @@ pub fn Register.credit(edit self, name: Name, right: Right, branch: Branch) {
   })
 
   holder.holding(right).add(branch)
+  spec place = @holders.position(name.key) else 0
+  proof sum_follows_one_gift(before, @holders.values(), place, right, branch.chain.share.value())
+  proof sum_ignores_the_rest(before, @holders.values(), right.other())
 }
 
-pub spec fn sum_of_holders(holders: [Holder], right: Right) -> Ratio {
+// What all the holders have of one right.
+pub spec fn Register.given_out(self, right: Right) -> Ratio {
+  sum_of_holders(@holders.values(), right)
+}
+
+spec fn sum_of_holders(holders: [Holder], right: Right) -> Ratio {
   last = holders.last() else return whole(0)
   plus(sum_of_holders(holders[..holders.size - 1], right), last.holding(right).share.value())
 }
 
 pub fn Register.total(self, right: Right) -> Fraction {
-  claim same(result.value(), sum_of_holders(@holders.values(), right))
+  claim same(result.value(), @given_out(right))
 
   holders = @holders.values()
   var total = Fraction.zero()

@@ -1,9 +1,11 @@
 // Works out each person's shares from a parsed file.
-import ./faults { Problem, is_balanced_throughout, stated_sum }
+part proofs/shares
+
+import ./faults { Problem, is_balanced, is_balanced_throughout, stated_sum }
 import ./fraction { Fraction }
 import ./notation { Entry, Group, Recipient, Right }
 import ./ratio { Ratio, minus, plus, same, times, whole }
-import ./register { Branch, Chain, Register, Step, sum_of_holders }
+import ./register { Branch, Chain, Register, Step }
 
 pub data Refusal { problems: List<Problem> }
 
@@ -84,7 +86,10 @@ spec fn changed_only(before: Register, after: Register, right: Right) -> Bool {
 
 // Gives out the chain's share of one right.
 fn distribute(edit register: Register, recipient: Recipient, right: Right, take chain: Chain) {
+  proved require is_balanced_throughout(recipient)
   claim changed_only(old register, register, right)
+  claim register.given_out(right.other()) == (old register).given_out(right.other())
+  claim same(register.given_out(right), plus((old register).given_out(right), chain.share.value()))
   claim every key: Text {
     gained(
       old register,
@@ -102,32 +107,57 @@ fn distribute(edit register: Register, recipient: Recipient, right: Right, take 
       :usufruct => distribute(edit register, usufruct, right, chain)
       :bare_ownership => distribute(edit register, bare, right, chain)
     }
-    :group(group) => for at, entry in group.entries {
-      // Each person has gained just what the entries so far owe them.
-      invariant every key: Text {
-        gained(old register, register, key, right, times(share, due_from(group, at, key, right)))
+    :group(group) => {
+      for at, entry in group.entries {
+        // The holders together have gained just the portions of the entries so far.
+        invariant register.given_out(right.other()) == (old register).given_out(right.other())
+        invariant same(
+          register.given_out(right),
+          plus((old register).given_out(right), times(share, portions_of(group, at))),
+        )
+
+        // Each person has gained just what the entries so far owe them.
+        invariant every key: Text {
+          gained(old register, register, key, right, times(share, due_from(group, at, key, right)))
+        }
+
+        longer = chain_to(chain, group, entry)
+        spec before = register
+        spec part = longer.share.value()
+        distribute(edit register, entry.recipient, right, longer)
+        prove every key: Text {
+          gained(
+            old register,
+            register,
+            key,
+            right,
+            times(share, due_from(group, at + 1, key, right)),
+          )
+        } by {
+          start = (old register).held(key, right)
+          (middle, end) = (before.held(key, right), register.held(key, right))
+          (portion, gift) = (portion_of(group, entry), due(entry.recipient, key, right))
+          earlier = due_from(group, at, key, right)
+          ratio.parts_multiply(middle, end, part, share, portion, gift)
+          ratio.gifts_add_up(start, middle, end, share, earlier, times(portion, gift))
+        }
+
+        proof {
+          start = (old register).given_out(right)
+          (middle, end) = (before.given_out(right), register.given_out(right))
+          (earlier, portion) = (portions_of(group, at), portion_of(group, entry))
+          ratio.same_gift(middle, end, part, times(share, portion))
+          ratio.gifts_add_up(start, middle, end, share, earlier, portion)
+        }
       }
 
-      longer = chain_to(chain, group, entry)
-      spec before = register
-      spec part = longer.share.value()
-      distribute(edit register, entry.recipient, right, longer)
-      prove every key: Text {
-        gained(
-          old register,
-          register,
-          key,
-          right,
-          times(share, due_from(group, at + 1, key, right)),
-        )
-      } by {
-        start = (old register).held(key, right)
-        (middle, end) = (before.held(key, right), register.held(key, right))
-        (portion, gift) = (portion_of(group, entry), due(entry.recipient, key, right))
-        earlier = due_from(group, at, key, right)
-        ratio.parts_multiply(middle, end, part, share, portion, gift)
-        ratio.gifts_add_up(start, middle, end, share, earlier, times(portion, gift))
-      }
+      proof portions_total_one(group)
+      proof ratio.whole_gift(
+        (old register).given_out(right),
+        register.given_out(right),
+        share,
+        portions_of(group, group.entries.size),
+      )
     }
   }
 }
@@ -142,9 +172,7 @@ pub fn resolve(file: Recipient) -> Register {
   }
 
   claim if succeeds {
-    every right: Right {
-      same(sum_of_holders(result.holders.values(), right), whole(1))
-    }
+    every right: Right { same(result.given_out(right), whole(1)) }
   }
 
   problems = faults.problems(file)
@@ -153,15 +181,5 @@ pub fn resolve(file: Recipient) -> Register {
   var register = Register()
   distribute(edit register, file, :usufruct, Chain())
   distribute(edit register, file, :bare_ownership, Chain())
-  check_total(register, :usufruct)
-  check_total(register, :bare_ownership)
   register
-}
-
-// If every group is balanced then so is the whole, so only a bug can make this panic.
-fn check_total(register: Register, right: Right) {
-  claim same(sum_of_holders(register.holders.values(), right), whole(1))
-
-  total = register.total(right)
-  if not total.is_one() { panic("the shares of a balanced file don't total one") }
 }
