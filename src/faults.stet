@@ -10,8 +10,12 @@ pub type Fault =
 
 pub data Problem { line: Int, fault: Fault }
 
+pub spec fn says_ambiguous(reason: Str) -> Bool { reason.contains("ambiguous") }
+
 pub Problem is Shown {
   fn text(self) -> Text {
+    claim if @fault is :ambiguous(_) { says_ambiguous(result) }
+
     "line {@line}: " + match @fault {
       :ambiguous(lines) => "ambiguous: this group's remainder is claimed "
         + lines.map(line => "on line {line}").join(" and ")
@@ -53,7 +57,7 @@ pub spec fn is_balanced_throughout(recipient: Recipient) -> Bool {
 }
 
 // Counts the groups, at any depth, that have two or more remainders.
-spec fn ambiguous_groups(recipient: Recipient) -> Int {
+pub spec fn ambiguous_groups(recipient: Recipient) -> Int {
   match recipient {
     :holder(_, _) => 0
     :split(usufruct, bare) => ambiguous_groups(usufruct) + ambiguous_groups(bare)

@@ -34,7 +34,7 @@ fn run(options: Options) -> Outcome {
   }
 
   comparison = crosscheck.run(text, reading.register)
-  io.write_stdout(report.shares_text(reading.file, reading.register))
+  io.write_stdout(report.shares_text(reading))
   io.write_stdout("\n" + report.comparison_text(comparison))
   if not comparison.agrees() {
     if options.rewrite is some(out) { io.print_error("shares: {out} wasn't saved") }

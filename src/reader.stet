@@ -1,13 +1,32 @@
 // The new reader, from a file's text to its shares.
+import ./faults { ambiguous_groups, is_balanced_throughout, says_ambiguous }
 import ./notation { Recipient }
 import ./parser
 import ./register { Register }
 import ./shares
 
-pub data Reading { file: Recipient, register: Register }
+// A file that has been accepted, with its shares. Only `read` makes one.
+pub type Reading { pub readonly file: Recipient, pub readonly register: Register }
+  claim is_balanced_throughout(@file)
+  claim shares.resolves_to(@file, @register)
+
 pub data Refused { reasons: List<Text> }
 
 pub fn read(text: Str) -> Reading {
+  claim if parser.parse(text) fails { fails }
+  claim if parser.parse(text) returns file {
+    if is_balanced_throughout(file) { succeeds and result.file == file } else { fails }
+  }
+
+  // A refusal gives a reason, and each group with two remainders has one that says "ambiguous".
+  claim if fails Refused(refusal) { not refusal.reasons.is_empty() }
+  claim if parser.parse(text) returns file {
+    if ambiguous_groups(file) > 0 {
+      fails Refused(refusal)
+        and refusal.reasons.count(reason => says_ambiguous(reason)) >= ambiguous_groups(file)
+    }
+  }
+
   file = parser.parse(text) catch e {
     fail Refused { reasons: ["line {e.line}, column {e.column}: {e.message}"] }
   }

@@ -1,7 +1,9 @@
 // Lays out each holder's shares, and the arithmetic behind them.
 import unicode
 import ./crosscheck { Comparison, Verdict }
+import ./faults { is_balanced, is_balanced_throughout }
 import ./notation { Group, Recipient, Right }
+import ./reader { Reading }
 import ./register { Branch, Holding, Register, Step }
 import ./shares
 
@@ -15,6 +17,8 @@ fn summary(register: Register) -> Text {
 }
 
 fn remainder_line(group: Group, line: Int) -> Text {
+  proved require is_balanced(group), group.entries.any(entry => entry.portion is :remainder(_))
+
   var terms: List<Text> = ["1"]
   for entry in group.entries {
     if entry.portion is :stated(fraction) { terms.push("{fraction}") }
@@ -24,6 +28,8 @@ fn remainder_line(group: Group, line: Int) -> Text {
 }
 
 fn add_remainders(edit out: Text, recipient: Recipient) {
+  proved require is_balanced_throughout(recipient)
+
   match recipient {
     :holder(_, _) => {}
     :split(usufruct, bare) => {
@@ -79,12 +85,11 @@ fn arithmetic(register: Register, right: Right) -> Text {
   out + "  total: {equation(terms, "+", "{register.total(right)}")}\n"
 }
 
-// `register` has to be what `file` resolved to.
-pub fn shares_text(file: Recipient, register: Register) -> Text {
-  var sections: List<Text> = [summary(register)], remainders = ""
-  add_remainders(edit remainders, file)
+pub fn shares_text(reading: Reading) -> Text {
+  var sections: List<Text> = [summary(reading.register)], remainders = ""
+  add_remainders(edit remainders, reading.file)
   if not remainders.is_empty() { sections.push("Remainders\n{remainders}") }
-  for right in Right.all { sections.push(arithmetic(register, right)) }
+  for right in Right.all { sections.push(arithmetic(reading.register, right)) }
   sections.join("\n")
 }
 

@@ -44,6 +44,7 @@ spec fn portion_of(group: Group, entry: Entry) -> Ratio {
 
 // Returns what's left of a group after its stated fractions.
 pub fn remainder_of(group: Group) -> Fraction {
+  proved require is_balanced(group), group.entries.any(entry => entry.portion is :remainder(_))
   claim same(result.value(), minus(whole(1), stated_sum(group.entries)))
 
   stated = faults.stated_total(group.entries)
@@ -52,6 +53,7 @@ pub fn remainder_of(group: Group) -> Fraction {
 
 fn step_to(group: Group, entry: Entry) -> Step {
   require group.entries.size > 0
+  proved require is_balanced(group), group.entries.has(entry)
   claim same(result.fraction.value(), portion_of(group, entry))
 
   match entry.portion {
@@ -63,6 +65,7 @@ fn step_to(group: Group, entry: Entry) -> Step {
 
 fn chain_to(chain: Chain, group: Group, entry: Entry) -> Chain {
   require group.entries.size > 0
+  proved require is_balanced(group), group.entries.has(entry)
   claim same(result.share.value(), times(chain.share.value(), portion_of(group, entry)))
 
   step = step_to(group, entry)
@@ -162,18 +165,19 @@ fn distribute(edit register: Register, recipient: Recipient, right: Right, take 
   }
 }
 
+// Each person has just what the file gives them of each right, and each right totals one.
+pub spec fn resolves_to(file: Recipient, register: Register) -> Bool {
+  every right: Right {
+    same(register.given_out(right), whole(1))
+      and every key: Text { same(register.held(key, right), due(file, key, right)) }
+  }
+}
+
 pub fn resolve(file: Recipient) -> Register {
   claim fails == not is_balanced_throughout(file)
   claim if fails Refusal(refusal) { refusal.problems == faults.problems(file) }
-  claim if succeeds {
-    every key: Text {
-      every right: Right { same(result.held(key, right), due(file, key, right)) }
-    }
-  }
-
-  claim if succeeds {
-    every right: Right { same(result.given_out(right), whole(1)) }
-  }
+  claim if succeeds { resolves_to(file, result) }
+  claim never panics except [fraction.divide_exactly, "deep recursion"]
 
   problems = faults.problems(file)
   if not problems.is_empty() { fail Refusal { problems } }
