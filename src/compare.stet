@@ -83,7 +83,19 @@ pub fn differences(register: Register, rows: [Row]) -> List<Difference> {
   found + missing_from(register, seen)
 }
 
+// Nobody's share of either right differs, and nobody is in only one of the registers.
+pub spec fn have_same_shares(ours: Register, theirs: Register) -> Bool {
+  every key: Text {
+    ours.holders.has(key) == theirs.holders.has(key)
+      and every right: Right { ours.held(key, right) == theirs.held(key, right) }
+  }
+}
+
 pub fn rows_of(register: Register) -> List<Row> {
+  claim every ours: Register {
+    if agree(ours, result) { have_same_shares(ours, register) }
+  }
+
   register.holders.map((key, holder) => Row {
     name: Name { text: holder.name, key },
     usufruct: holder.usufruct.share,
