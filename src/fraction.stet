@@ -82,8 +82,17 @@ pub fn Fraction.rest(self) -> Fraction? {
   Fraction { numerator: try @denominator.checked_sub(@numerator), denominator: @denominator }
 }
 
+// Whether the text is this fraction in digits, as in 7/30, or as in 1 for a whole number.
+pub spec fn Fraction.is_written_as(self, text: Str) -> Bool {
+  value = @value()
+  text.bytes == decimal(value.top) + "/" + decimal(value.bottom)
+    or (value.bottom == 1 and text.bytes == decimal(value.top))
+}
+
 pub Fraction is Shown {
   fn text(self) -> Text {
+    claim @is_written_as(result)
+
     if @denominator.to_u64() == 1 { "{@numerator}" } else { "{@numerator}/{@denominator}" }
   }
 }

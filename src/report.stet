@@ -4,17 +4,30 @@ import ./crosscheck { Comparison, Verdict }
 import ./faults { is_balanced, is_balanced_throughout }
 import ./notation { Group, Recipient, Right }
 import ./reader { Reading }
-import ./register { Branch, Holding, Register, Step }
+import ./register { Branch, Holder, Holding, Register, Step }
 import ./shares
 
-fn summary(register: Register) -> Text {
+spec fn shows_shares(row: [Text], holder: Holder) -> Bool {
+  row is [name, usufruct, bare_ownership]
+    and name == holder.name
+    and holder.usufruct.share.is_written_as(usufruct)
+    and holder.bare_ownership.share.is_written_as(bare_ownership)
+}
+
+fn summary_rows(register: Register) -> List<List<Text>> {
+  claim result.size == register.holders.size + 1
+  claim result[0] == ["Holder", "Usufruct", "Bare ownership"]
+  claim every at, holder in register.holders.values() { shows_shares(result[at + 1], holder) }
+
   var rows: List<List<Text>> = [["Holder", Right.usufruct.title, Right.bare_ownership.title]]
   for _, holder in register.holders {
     rows.push([holder.name, "{holder.usufruct.share}", "{holder.bare_ownership.share}"])
   }
 
-  unicode.format_table(rows, [])
+  rows
 }
+
+fn summary(register: Register) -> Text { unicode.format_table(summary_rows(register), []) }
 
 fn remainder_line(group: Group, line: Int) -> Text {
   proved require is_balanced(group), group.entries.any(entry => entry.portion is :remainder(_))
@@ -86,6 +99,8 @@ fn arithmetic(register: Register, right: Right) -> Text {
 }
 
 pub fn shares_text(reading: Reading) -> Text {
+  claim result.starts_with(unicode.format_table(summary_rows(reading.register), []))
+
   var sections: List<Text> = [summary(reading.register)], remainders = ""
   add_remainders(edit remainders, reading.file)
   if not remainders.is_empty() { sections.push("Remainders\n{remainders}") }
