@@ -18,6 +18,10 @@ pub data Comparison { old_reader: Verdict, rewritten_file: Verdict, rewritten_te
 
 pub fn Comparison.agrees(self) -> Bool { @old_reader is :same and @rewritten_file is :same }
 
+pub spec fn is_confirmed(comparison: Comparison) -> Bool {
+  comparison.old_reader is :same and comparison.rewritten_file is :same
+}
+
 spec fn value_of(share: old.Share) -> Ratio {
   Ratio { top: share.numerator.value(), bottom: share.denominator.value() }
 }

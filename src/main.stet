@@ -1,6 +1,8 @@
 import cli
 import io
-import ./crosscheck
+import ./crosscheck { is_confirmed }
+import ./faults { says_ambiguous }
+import ./parser
 import ./reader
 import ./report
 
@@ -23,12 +25,62 @@ table Outcome | exit_code: u8 {
   unconfirmed | 3
 }
 
-fn run(options: Options) -> Outcome {
-  claim before io.save_new(_, _, _) { crosscheck.Comparison.agrees returned true }
+spec fn has_two_remainders(text: Str) -> Bool {
+  parser.parse(text) returns file and faults.ambiguous_groups(file) > 0
+}
 
-  text = io.read_text(options.file.path())
+spec fn was_told_ambiguous() -> Bool {
+  any io.print_error(line) returned _ { says_ambiguous(line) }
+}
+
+fn print_reasons(reasons: [Text]) {
+  claim io.print_error.calls.size == reasons.size
+  claim if reasons.any(reason => says_ambiguous(reason)) { was_told_ambiguous() }
+
+  for at, reason in reasons {
+    invariant io.print_error.calls.size == at
+    invariant if reasons[..at].any(told => says_ambiguous(told)) { was_told_ambiguous() }
+
+    line = "shares: refused: {reason}"
+    prove if says_ambiguous(reason) { says_ambiguous(line) }
+    io.print_error(line)
+  }
+}
+
+// Tells the user what a file's text comes to, and saves its rewrite if they asked for that.
+fn answer(text: Str, rewrite: cli.File?) -> Outcome {
+  // A file is refused exactly when the reader refuses it, and then no shares are printed.
+  claim (succeeds and result is :refused) == not reader.read(text) returned _
+  claim before io.write_stdout(_) { reader.read(text) returned _ }
+  claim if has_two_remainders(text) { succeeds and result is :refused and was_told_ambiguous() }
+
+  // It's this file's own shares that are compared and printed.
+  claim before crosscheck.run(compared, register) {
+    compared == text and any reader.read(given) returned reading {
+      given == text and identical(register, reading.register)
+    }
+  }
+
+  claim if succeeds and result is not :refused {
+    any reader.read(given) returned reading {
+      given == text and any crosscheck.run(_, _) returned comparison {
+        io.printed() == report.shares_text(reading) + "\n" + report.comparison_text(comparison)
+          and (result is :agreed) == is_confirmed(comparison)
+      }
+    }
+  }
+
+  // Only the rewritten text that was compared is saved, and only if everything agrees.
+  claim before io.save_new(_, saved, _) {
+    any crosscheck.run(_, _) returned comparison {
+      is_confirmed(comparison)
+        and comparison.rewritten_text is some(rewritten)
+        and saved == rewritten.bytes
+    }
+  }
+
   reading = reader.read(text) catch refusal {
-    for reason in refusal.reasons { io.print_error("shares: refused: {reason}") }
+    print_reasons(refusal.reasons)
     io.print_error("shares: {crosscheck.second_opinion(text)}")
     return :refused
   }
@@ -37,11 +89,11 @@ fn run(options: Options) -> Outcome {
   io.write_stdout(report.shares_text(reading))
   io.write_stdout("\n" + report.comparison_text(comparison))
   if not comparison.agrees() {
-    if options.rewrite is some(out) { io.print_error("shares: {out} wasn't saved") }
+    if rewrite is some(out) { io.print_error("shares: {out} wasn't saved") }
     return :unconfirmed
   }
 
-  if options.rewrite is some(out) {
+  if rewrite is some(out) {
     io.save_new(out.path(), comparison.rewritten_text else panic("it was compared, so it exists"))
   }
 
@@ -49,8 +101,21 @@ fn run(options: Options) -> Outcome {
 }
 
 fn main() -> u8 {
+  // The answer is about the file that the command line names, and it decides the exit code.
+  claim before answer(text, _) {
+    any cli.read<Options>(_, _, _, _, _) returned options {
+      any io.read_text(path, _) returned contents {
+        path == options.file.path() and contents == text
+      }
+    }
+  }
+
+  claim (result == 0) == answer returned :agreed
+  claim (result == 1) == answer returned :refused
+  claim (result == 3) == answer returned :unconfirmed
+
   options = cli.read<Options>("shares") catch e { return cli.report(e) }
-  outcome = run(options) catch e {
+  outcome = answer(io.read_text(options.file.path()), options.rewrite) catch e {
     return io.report(Outcome.file_error.exit_code, "shares: {e}")
   }
 
