@@ -136,3 +136,35 @@ pub fn rows(plan: Plan) -> List<Text> {
     who => "{who.shown} | {share_of(plan, who, :usufruct)} | {share_of(plan, who, :bare_ownership)}"
   )
 }
+
+pub data Remainder { line: Int, share: Exact }
+
+// A group's own remainder is listed before those of the groups inside it.
+pub fn remainders(plan: Plan, first_line: Int = 1) -> List<Remainder> {
+  var found = List<Remainder>(), line = first_line
+  if plan is :remainder(before, taker, after) {
+    found.push(Remainder {
+      line: line + before.sum(part => line_count(part.plan)),
+      share: fractions(before + [taker] + after)[before.size],
+    })
+  }
+
+  for member in members(plan) {
+    found.append(remainders(member, line))
+    line += line_count(member)
+  }
+
+  found
+}
+
+fn line_count(plan: Plan) -> Int { mentions(plan, :usufruct).size }
+
+fn members(plan: Plan) -> List<Plan> {
+  match plan {
+    :person(_) => []
+    :equal(first, others) => [first] + others
+    :stated(first, others) => ([first] + others).map(part => part.plan)
+    :remainder(before, taker, after) => (before + [taker] + after).map(part => part.plan)
+    :split(a, b) => [a, b]
+  }
+}
