@@ -1,4 +1,5 @@
 // These tests give generated files to the new reader and to the real Python code.
+import ./drafts { Draft }
 import ./plans { Plan }
 
 test "a valid file is confirmed by the old reader and writer" (plan: Plan) {
@@ -13,6 +14,10 @@ fn expect_readers_agree(text: Str) {
   }
 
   expect run(text, reading.register).agrees()
+}
+
+test "the two readers accept and refuse the same groups" (draft: Draft) {
+  expect_readers_agree(drafts.File(draft).text)
 }
 
 const every_feature =

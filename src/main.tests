@@ -4,6 +4,7 @@ import glue
 import server/scenarios {
   CommandResult, check_all_or_nothing, check_concurrent, read_file, run_command,
 }
+import ./drafts { Ambiguous }
 import ./old { Old }
 
 fn with_file(text: Str, scene: fn()) {
@@ -83,6 +84,17 @@ test "a refused file prints every reason, and no shares" with scenarios {
     """
   with_file("1/2\n(reste A;\nreste B);\n1/3 (1/2 C; D)", () => {
     expect run_command("in") == CommandResult { exit_code: 1, stderr }
+  })
+}
+
+test "a generated file with two remainders is called ambiguous" (draft: Ambiguous) with scenarios {
+  file = draft.file()
+  stderr = file.reasons.map(reason => "shares: refused: {reason}\n").join("")
+    + "shares: the old reader refuses it too\n"
+  with_file(file.text, () => {
+    expect stderr.contains(": ambiguous: ")
+    expect run_command("in --rewrite out") == CommandResult { exit_code: 1, stderr }
+    expect read_file("out") is none
   })
 }
 

@@ -1,8 +1,25 @@
 // These tests compare the reader with a model, on generated files.
+import ./drafts { Ambiguous, Draft }
 import ./plans { Plan }
 
 test "a valid file's holders and shares are exactly the model's" (plan: Plan) {
   holders = read(plans.file_text(plan)).register.holders.values()
   expect holders.map(h => "{h.name} | {h.usufruct.share} | {h.bare_ownership.share}")
     == plans.rows(plan)
+}
+
+fn reasons(text: Str) -> List<Text> {
+  _ = read(text) catch refusal { return refusal.reasons }
+  []
+}
+
+test "a file is refused for exactly the model's reasons" (draft: Draft) {
+  file = drafts.File(draft)
+  expect reasons(file.text) == file.reasons
+}
+
+test "two remainders are ambiguous, at any depth and on either side of a split" (draft: Ambiguous) {
+  file = draft.file()
+  expect reasons(file.text).any(reason => reason.contains(": ambiguous: "))
+  expect reasons(file.text) == file.reasons
 }

@@ -30,6 +30,7 @@ files = {
     "wide": ";\n".join(names * 2),
     "unlike": "".join(f"1/{10**6 + n} {names[n]};\n" for n in range(500)) + "reste Z",
     "deepest": "A; (" * 999 + "A; B" + ")" * 999,
+    "deeply_ambiguous": "{US A; NP " + "(A; " * 997 + "(reste A; reste B)" + ")" * 997 + "}",
     "too_deep": "(" * 1000 + "A" + ")" * 1000,
 }
 for name, text in files.items():
@@ -41,5 +42,7 @@ expect_exit 0 wide
 test "$(grep -c '^    sum: 1/50000 + 1/50000 = 1/25000$' report)" = 50000
 expect_exit 0 unlike
 expect_exit 0 deepest
+expect_exit 1 deeply_ambiguous
+grep -q ambiguous: errors
 expect_exit 1 too_deep
 grep -q 'nested too deeply' errors
