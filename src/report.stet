@@ -109,6 +109,12 @@ pub fn shares_text(reading: Reading) -> Text {
 }
 
 fn verdict_lines(subject: Str, verdict: Verdict) -> Text {
+  claim if verdict is :same {
+    result == "  {subject}: same shares\n"
+  } else {
+    not result.starts_with("  {subject}: same")
+  }
+
   findings: List<Text> = match verdict {
     :same => ["same shares"]
     :different(differences) => differences.map(difference => "DIFFERS: {difference}")
