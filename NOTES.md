@@ -10,6 +10,8 @@
 - **Is a remainder of nothing an error?** Here it isn't. Its holder is listed with a share of 0.
 - **Does "always ambiguous" cover a file with a syntax error?** Here that file is refused for the
   syntax error alone, since its groups can't be known.
+- **Are Weiß and Weiss one person?** Here they are, in both readers, since both are WEISS in
+  capitals. If they're two people, their shares are added together with no warning.
 
 ## Rules that must always hold
 1. Usufruct and bare ownership each total exactly one, or the file is refused.

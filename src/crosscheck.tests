@@ -1,4 +1,5 @@
 // These tests give generated files to the new reader and to the real Python code.
+import unicode
 import ./drafts { Draft }
 import ./plans { Plan }
 
@@ -37,4 +38,19 @@ test "the two readers treat every small damage alike" {
       expect_readers_agree(before + piece + chars[at] + after)
     }
   }
+}
+
+// The claims take a name's key on trust, so it's compared with Python's here.
+test "the two readers agree on which spellings are one person" {
+  var names = List<Text>()
+  for code in 0x41..0x2000 {
+    if code is 0x530..=0x1dff { continue }  // This leaves Latin, Greek and Cyrillic.
+    if Char.of(u32(code)) is some(c) and unicode.is_letter(c) {
+      for accent in ["", "\u{301}", "\u{308}", "\u{327}"] { names.push("{c}{accent}") }
+    }
+  }
+
+  text = names.join("; ")
+  register = reader.read(text).register
+  expect register.holders.size < names.size and run(text, register).agrees()
 }

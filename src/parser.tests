@@ -59,4 +59,5 @@ test "nesting that would overflow the stack is refused" {
 test "case, apostrophes and how an accent is typed don't make another person" {
   expect Name("Léa d’Arc").key == Name("LE\u{301}A D'ARC").key
   expect Name("Léa").key != Name("Lea").key
+  expect Name("Weiß").key == Name("Weiss").key
 }
