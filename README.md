@@ -59,21 +59,38 @@ The arithmetic follows, as in Marc's bare ownership:
 
 ## What's proved, checked and tested
 
-**Proved,** for any file once it has been parsed:
+**Proved.** The proofs begin at what the parser makes of the file that the command line names, and
+end at what the command prints, saves and exits with.
 - Each person's share of each right is exactly what the shorthand gives them, summed over all the
   branches that name them. Neither right is ever counted as the other.
-- The shares of each right total exactly one.
-- The file is refused exactly when some group has two remainders, mixes equal shares with others, or
-  doesn't add up to one. The refusal has one "ambiguous" reason for each group with two or more
-  remainders, whatever is wrong with that group or any other.
-- The products and sums that are kept for the report are exact.
-- Comparing two lists of shares finds no difference exactly when they have the same people, once
-  each, with the same fractions.
+- The shares of each right total exactly one. This follows from every group adding up, and doesn't
+  rest on a check of the answer.
+- A file is refused exactly when it can't be parsed, or some group has two remainders, mixes equal
+  shares with others, or doesn't add up to one. It then prints no shares, and exits with 1.
+- If any group has two or more remainders, standard error says "ambiguous", whatever is wrong with
+  that group or any other.
+- The report begins with a table whose cells are each holder's two shares, in digits, under the
+  right headings. The products and sums that are kept for the rest of the report are exact.
+- A comparison says "same shares" only if the other reading has the same people, each with the same
+  share of each right. The exit code is 0, and the rewritten file is saved, only if both say so.
+  What's saved is the text that was compared.
 - The only way that the command writes a file is a library call that refuses a name that's taken.
 
-**Checked on every run:** reducing a fraction is checked not to change its value.
+The proofs are about runs that finish, and take Stet's own libraries on trust. Working out a parsed
+file's shares is also proved not to panic, unless the stack runs out or the check below fails.
 
-**Only tested:** parsing, deciding which spellings are one person, that fractions are in lowest
-terms, turning shares and refusals into text and exit codes, the line numbers, fetching the lists
-that are compared, combining the two verdicts, and all of the Python. Generated files are tried
-against a model and against the old reader, and damaged files against the old reader.
+**Checked on every run:** reducing a fraction doesn't change its value.
+
+**Only tested:**
+- Parsing, deciding which spellings are one person, and the name and place of each holder in the
+  report.
+- That fractions are in lowest terms, and so that equal shares are never reported as different.
+- Lining up the table, the text of the equations, the line numbers, the rest of a refusal's wording,
+  and which comparison each line of findings is listed under.
+- That `--rewrite` does save, and that a crash leaves the whole file or none.
+- All of the Python, including src/old.py, which hands over the old reader's shares.
+
+Generated valid files are tried against an exact model (src/plans.tests) and against the old code,
+and each equation in their reports is worked out again. Generated faulty files are tried against a
+model of the refusal (src/drafts.tests), and damaged files against the old reader. The whole command
+is also run on old code that swaps the two rights, or gets a share slightly wrong.
