@@ -37,14 +37,7 @@ fn print_reasons(reasons: [Text]) {
   claim io.print_error.calls.size == reasons.size
   claim if reasons.any(reason => says_ambiguous(reason)) { was_told_ambiguous() }
 
-  for at, reason in reasons {
-    invariant io.print_error.calls.size == at
-    invariant if reasons[..at].any(told => says_ambiguous(told)) { was_told_ambiguous() }
-
-    line = "shares: refused: {reason}"
-    prove if says_ambiguous(reason) { says_ambiguous(line) }
-    io.print_error(line)
-  }
+  for reason in reasons { io.print_error("shares: refused: {reason}") }
 }
 
 // Tells the user what a file's text comes to, and saves its rewrite if they asked for that.

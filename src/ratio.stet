@@ -50,18 +50,6 @@ pub proof fn plus_reorders(a: Ratio, b: Ratio, c: Ratio) {
   claim plus(plus(a, b), c) == plus(plus(a, c), b)
 }
 
-// A sum grows by a gift if either of its terms does.
-pub proof fn gift_carries_over(had: Ratio, has: Ratio, gift: Ratio, other: Ratio) {
-  require same(has, plus(had, gift))
-  claim same(plus(has, other), plus(plus(had, other), gift))
-  claim same(plus(other, has), plus(plus(other, had), gift))
-
-  plus_keeps_same(has, plus(had, gift), other, other)
-  plus_keeps_same(other, other, has, plus(had, gift))
-  plus_reorders(had, gift, other)
-  plus_is_associative(other, had, gift)
-}
-
 // Somebody who had `start` is given `first` of `share`, and then `second` of it.
 pub proof fn gifts_add_up(
   start: Ratio,
@@ -94,20 +82,4 @@ pub proof fn parts_multiply(
   require same(part, times(share, portion))
   require same(end, plus(start, times(part, gift)))
   claim same(end, plus(start, times(share, times(portion, gift))))
-}
-
-pub proof fn same_gift(start: Ratio, end: Ratio, gift: Ratio, reworded: Ratio) {
-  require same(end, plus(start, gift)), same(gift, reworded)
-  claim same(end, plus(start, reworded))
-
-  plus_keeps_same(start, start, gift, reworded)
-  same_is_transitive(end, plus(start, gift), plus(start, reworded))
-}
-
-// Somebody who had `start` is given all of `share`.
-pub proof fn whole_gift(start: Ratio, end: Ratio, share: Ratio, all: Ratio) {
-  require same(end, plus(start, times(share, all))), same(all, whole(1))
-  claim same(end, plus(start, share))
-
-  same_gift(start, end, times(share, all), share)
 }

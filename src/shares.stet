@@ -112,8 +112,9 @@ fn distribute(edit register: Register, recipient: Recipient, right: Right, take 
     }
     :group(group) => {
       for at, entry in group.entries {
-        // The holders together have gained just the portions of the entries so far.
         invariant register.given_out(right.other()) == (old register).given_out(right.other())
+
+        // The holders together have gained just the portions of the entries so far.
         invariant same(
           register.given_out(right),
           plus((old register).given_out(right), times(share, portions_of(group, at))),
@@ -149,18 +150,11 @@ fn distribute(edit register: Register, recipient: Recipient, right: Right, take 
           start = (old register).given_out(right)
           (middle, end) = (before.given_out(right), register.given_out(right))
           (earlier, portion) = (portions_of(group, at), portion_of(group, entry))
-          ratio.same_gift(middle, end, part, times(share, portion))
           ratio.gifts_add_up(start, middle, end, share, earlier, portion)
         }
       }
 
       proof portions_total_one(group)
-      proof ratio.whole_gift(
-        (old register).given_out(right),
-        register.given_out(right),
-        share,
-        portions_of(group, group.entries.size),
-      )
     }
   }
 }

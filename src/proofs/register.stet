@@ -39,10 +39,8 @@ proof fn sum_follows_one_gift(
   prove sum_of_holders(after, right) == plus(has, share_at(after, last, right))
   if place == last {
     sum_ignores_the_rest(before[..last], after[..last], right)
-    ratio.gift_carries_over(share_at(before, last, right), share_at(after, last, right), gift, had)
   } else {
     sum_follows_one_gift(before[..last], after[..last], place, right, gift)
     prove share_at(after, last, right) == share_at(before, last, right)
-    ratio.gift_carries_over(had, has, gift, share_at(after, last, right))
   }
 }

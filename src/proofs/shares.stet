@@ -12,17 +12,7 @@ proof fn equal_portions(group: Group, count: Int) {
   require every entry in group.entries { entry.portion is :equal }
   claim same(portions_of(group, count), Ratio { top: count, bottom: group.entries.size })
 
-  if count > 0 {
-    size = group.entries.size
-    (earlier, step) = (Ratio { top: count - 1, bottom: size }, Ratio { top: 1, bottom: size })
-    equal_portions(group, count - 1)
-    prove portion_of(group, group.entries[count - 1]) == step
-    ratio.plus_keeps_same(portions_of(group, count - 1), earlier, step, step)
-    ratio.same_is_transitive(portions_of(group, count), plus(earlier, step), Ratio {
-      top: count,
-      bottom: size,
-    })
-  }
+  if count > 0 { equal_portions(group, count - 1) }
 }
 
 spec fn remainders_in(entries: [Entry]) -> Int {
@@ -43,7 +33,6 @@ proof fn unequal_portions(group: Group, count: Int) {
   if count > 0 {
     unequal_portions(group, count - 1)
     entry = group.entries[count - 1]
-    prove group.entries[..count] == group.entries[..count - 1] + [entry]
     ratio.plus_reorders(
       stated_sum(group.entries[..count - 1]),
       minus(whole(1), stated_sum(group.entries)),
