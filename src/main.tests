@@ -109,6 +109,18 @@ test "a syntax error refuses the file" with scenarios {
   })
 }
 
+test "a syntax error doesn't hide two remainders" with scenarios {
+  stderr = """
+    shares: refused: line 2, column 9: expected a name, '(' or '\{'
+    shares: refused: line 1: ambiguous: this group's remainder is claimed on line 1 and on line 2
+    shares: the old reader refuses it too
+
+    """
+  with_file("reste A;\nreste B;", () => {
+    expect run_command("in") == CommandResult { exit_code: 1, stderr }
+  })
+}
+
 test "a file that can't be read exits with 2" with scenarios {
   with_file("", () => {
     expect run_command("x")
