@@ -23,3 +23,27 @@ test "two remainders are ambiguous, at any depth and on either side of a split" 
   expect reasons(file.text).any(reason => reason.contains(": ambiguous: "))
   expect reasons(file.text) == file.reasons
 }
+
+// Each of these is a syntax error in place of any semicolon.
+table Slip      | written: Str {
+  missing       | " "
+  comma         | ","
+  doubled       | ";;"
+  decimal       | "; 0.5 Oreste;"
+  over_zero     | "; 1/0 Restez;"
+  split_twice   | `; {US {US A; NP B}; NP C};`
+  bare_portions | `; {US reste A; NP reste B};`
+}
+
+test "every ambiguous group is listed after a syntax error, and no other" (
+  draft: Ambiguous,
+  slip: Slip,
+  place: u16,
+) {
+  file = draft.file()
+  pieces = file.text.split(';').list()
+  at = 1 + Int(place) % (pieces.size - 1)
+  found = reasons(pieces[..at].join(";") + slip.written + pieces[at..].join(";"))
+  expect found[0].contains(", column ")
+  expect found[1..] == file.reasons.filter(reason => reason.contains(": ambiguous: "))
+}
