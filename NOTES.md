@@ -8,8 +8,6 @@
 - **What is the "rewritten file"?** Here it's what the old writer makes of the old reader's parse.
   The writer stays in Python, so the new reader has to get the same shares from what it writes.
 - **Is a remainder of nothing an error?** Here it isn't. Its holder is listed with a share of 0.
-- **Does "always ambiguous" cover a file with a syntax error?** Here that file is refused for the
-  syntax error alone, since its groups can't be known.
 - **Are Weiß and Weiss one person?** Here they are, in both readers, since both are WEISS in
   capitals. If they're two people, their shares are added together with no warning.
 
@@ -33,7 +31,8 @@
   the digits. The report shows fractions in lowest terms.
 - A semicolon after a group's last entry is refused, since a name may be missing there.
 - No-break spaces are spaces, and a byte-order mark is skipped. Lines are counted by line feeds.
-- A refusal lists every faulty group, or else the first syntax error. It ends by saying what the old
-  reader makes of the file, which doesn't change the exit code.
+- A refusal lists every faulty group. If the file doesn't parse, it lists the first syntax error and
+  then every group with two remainders, going by the brackets as they're written.
+- A refusal ends by saying what the old reader makes of the file, which doesn't change the exit code.
 - Brackets may nest 999 deep. A deeper file is refused, to keep within the stack and memory.
 - If `--rewrite` can't save, the report is still printed, and the exit code is 2.

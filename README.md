@@ -67,8 +67,8 @@ end at what the command prints, saves and exits with.
   rest on a check of the answer.
 - A file is refused exactly when it can't be parsed, or some group has two remainders, mixes equal
   shares with others, or doesn't add up to one. It then prints no shares, and exits with 1.
-- If any group has two or more remainders, standard error says "ambiguous", whatever is wrong with
-  that group or any other.
+- If a file parses and any group has two or more remainders, standard error says "ambiguous",
+  whatever else is wrong with that group or any other.
 - The report begins with a table whose cells are each holder's two shares, in digits, under the
   right headings. The products and sums that are kept for the rest of the report are exact.
 - A comparison says "same shares" only if the other reading has the same people, each with the same
@@ -84,6 +84,7 @@ file's shares is also proved not to panic, unless the stack runs out or the chec
 **Only tested:**
 - Parsing, deciding which spellings are one person, and the name and place of each holder in the
   report.
+- Finding two remainders in a file that also has a syntax error.
 - That fractions are in lowest terms, and so that equal shares are never reported as different.
 - Lining up the table, the text of the equations, the line numbers, the rest of a refusal's wording,
   and which comparison each line of findings is listed under.

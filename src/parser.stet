@@ -24,6 +24,16 @@ fn is_keyword(word: Str) -> Bool {
 
 type Parser { input: scan.Scanner, lines: scan.LineIndex }
 
+// Starts at the file's first entry.
+fn Parser.new(text: Str) -> Parser {
+  source = text.trim_prefix("\u{feff}")
+  var parser = Parser { input: scan.new(source), lines: scan.LineIndex(source) }
+  parser.skip_space()
+  parser
+}
+
+fn Parser.line(self) -> Int { @lines.line_at(@input.offset()) }
+
 fn Parser.skip_space(edit self) {
   loop {
     _ = @input.eat_chars_while(c => is_blank(c) or c is '\n' | '\r')
@@ -60,7 +70,7 @@ fn Parser.number(edit self) -> Nat {
 }
 
 fn Parser.portion(edit self) -> Portion {
-  if @eat_keyword("reste") { return :remainder(@lines.line_at(@input.offset())) }
+  if @eat_keyword("reste") { return :remainder(@line()) }
   if @input.peek_byte() is not some('0'..='9') { return :equal }
 
   start = @input.offset()
@@ -74,7 +84,7 @@ fn Parser.portion(edit self) -> Portion {
 // A name stops at a keyword and at the end of its line, so a semicolon that's missing there is
 // noticed.
 fn Parser.holder(edit self) -> Recipient {
-  line = @lines.line_at(@input.offset())
+  line = @line()
   var words = List<Text>()
   while @eat_word(word => not is_keyword(word)) is some(word) { words.push(word) }
   if words.is_empty() { fail @expected(`a name, '(' or '{'`) }
@@ -121,13 +131,42 @@ fn Parser.recipient(edit self, is_in_split: Bool) -> Recipient {
 }
 
 pub fn parse(text: Str) -> Recipient {
-  source = text.trim_prefix("\u{feff}")
-  var parser = Parser { input: scan.new(source), lines: scan.LineIndex(source) }
-  parser.skip_space()
+  var parser = Parser(text)
   file = parser.group(parser.input.offset(), false) catch TooDeep(_) {
     fail parser.input.error("the groups are nested too deeply")
   }
 
   if not parser.input.is_at_end() { fail parser.expected("';' or the end of the file") }
   file
+}
+
+// What can be told of a group in a file that doesn't parse.
+pub data SkimmedGroup { line: Int, remainder_lines: List<Int> = [] }
+
+// Finds the groups by their brackets alone, in the file's order, and passes over any mistake.
+pub fn skim(text: Str) -> List<SkimmedGroup> {
+  var parser = Parser(text)
+  var groups: List<SkimmedGroup> = [SkimmedGroup { line: parser.line() }]
+  var open = List<Int?>()  // Each open bracket's place in `groups`, or none for a split's.
+  while not parser.input.is_at_end() {
+    line = parser.line()
+    if parser.eat_keyword("reste") {
+      innermost = if open.last() is some(bracket) { bracket } else { some(0) }
+      if innermost is some(at) { groups[at].remainder_lines.push(line) }
+    } else if parser.eat_word(_ => true) is none {
+      match parser.input.next() {
+        some('(') => {
+          open.push(groups.size)
+          groups.push(SkimmedGroup { line })
+        }
+        some('{') => open.push(none)
+        some(')' | '}') => _ = open.pop()
+        else => {}
+      }
+    }
+
+    parser.skip_space()
+  }
+
+  groups
 }

@@ -56,6 +56,18 @@ test "nesting that would overflow the stack is refused" {
   expect read("(".repeat(100_000)).ends_with("the groups are nested too deeply")
 }
 
+fn skimmed(text: Str) -> Text {
+  skim(text).map(group => "{group.line} {group.remainder_lines}").join(", ")
+}
+
+test "skimming follows the brackets as they're written, and skips comments" {
+  expect skimmed("# (reste\nreste A;\n(reste B; # )\nRESTE C") == "2 [2], 3 [3, 4]"
+  expect skimmed("reste A));\nreste B") == "1 [1, 2]"
+  expect skimmed("(".repeat(100_000) + "reste A; reste B").ends_with(", 1 [], 1 [1, 1]")
+}
+
+test "any text can be skimmed" (text: Text) { expect 1 <= skim(text).size <= 1 + text.count("(") }
+
 test "case, apostrophes and how an accent is typed don't make another person" {
   expect Name("Léa d’Arc").key == Name("LE\u{301}A D'ARC").key
   expect Name("Léa").key != Name("Lea").key

@@ -1,5 +1,5 @@
 // The new reader, from a file's text to its shares.
-import ./faults { ambiguous_groups, is_balanced_throughout, says_ambiguous }
+import ./faults { Problem, ambiguous_groups, is_balanced_throughout, says_ambiguous }
 import ./notation { Recipient }
 import ./parser
 import ./register { Register }
@@ -11,6 +11,13 @@ pub type Reading { pub readonly file: Recipient, pub readonly register: Register
   claim shares.resolves_to(@file, @register)
 
 pub data Refused { reasons: List<Text> }
+
+// Two remainders in a group are reported even if the file has a syntax error.
+fn ambiguities(text: Str) -> List<Text> {
+  parser.skim(text)
+    .filter(group => group.remainder_lines.size > 1)
+    .map(group => Problem { line: group.line, fault: :ambiguous(group.remainder_lines) }.text())
+}
 
 pub fn read(text: Str) -> Reading {
   claim if parser.parse(text) fails { fails }
@@ -28,7 +35,7 @@ pub fn read(text: Str) -> Reading {
   }
 
   file = parser.parse(text) catch e {
-    fail Refused { reasons: ["line {e.line}, column {e.column}: {e.message}"] }
+    fail Refused { reasons: ["line {e.line}, column {e.column}: {e.message}"] + ambiguities(text) }
   }
 
   register = shares.resolve(file) catch e {
