@@ -52,6 +52,10 @@ test "two entries never run together as one name" {
   expect read("A # note\u{2028}; B") == "1:9 expected ';' or the end of the file"
 }
 
+test "a comment ends at a word processor's line break or page break" {
+  expect read("A; # note{each("\u{b}", "\u{c}")}B;\nC") == `1:10 expected a name, '(' or '{'`
+}
+
 test "nesting that would overflow the stack is refused" {
   expect read("(".repeat(100_000)).ends_with("the groups are nested too deeply")
 }
