@@ -1,5 +1,6 @@
 // These tests give generated files to the new reader and to the real Python code.
 import unicode
+import extra/ucd/breaks
 import ./drafts { Draft }
 import ./plans { Plan }
 
@@ -53,4 +54,27 @@ test "the two readers agree on which spellings are one person" {
   text = names.join("; ")
   register = reader.read(text).register
   expect register.holders.size < names.size and run(text, register).agrees()
+}
+
+// The readers could share a mistake, so the tests below take their answers from Unicode.
+fn characters_where(holds: fn(Char) -> Bool) -> List<Char> {
+  var found = List<Char>()
+  for code in 0..=0x10ffff {
+    if Char.of(u32(code)) is some(c) and holds(c) { found.push(c) }
+  }
+
+  found
+}
+
+test "in neither reader does a comment go on past any kind of line break" {
+  line_breaks = characters_where(
+    c => breaks.line_segments("x{c}y")
+      .any(segment => segment.break_kind is :mandatory and not segment.text.ends_with("y"))
+  )
+  expect line_breaks.has('\n')
+  for c in line_breaks {
+    // What follows is a mistake, which only goes unnoticed if it's taken as a comment.
+    expect reader.read("A # note{c}?") fails _
+    expect Old.read("A # note{c}?") fails old.Refused { .. }
+  }
 }
