@@ -31,6 +31,8 @@
   the digits. The report shows fractions in lowest terms.
 - A semicolon after a group's last entry is refused, since a name may be missing there.
 - No-break spaces are spaces, and a byte-order mark is skipped. Lines are counted by line feeds.
+- A comment ends at any kind of line break. A page break, or any other that isn't a line feed or a
+  carriage return, is a syntax error.
 - A refusal lists every faulty group. If the file doesn't parse, it lists the first syntax error and
   then every group with two remainders, going by the brackets as they're written.
 - A refusal ends by saying what the old reader makes of the file, which doesn't change the exit code.

@@ -20,7 +20,7 @@ Token = namedtuple("Token", "kind value line")
 KEYWORDS = ("reste", "us", "np")
 TOKEN = re.compile(
     r"(?P<blank>[ \t\u00a0\u202f]+)"
-    r"|(?P<line_end>[\r\n]|#[^\r\n\x85\u2028\u2029]*)"
+    r"|(?P<line_end>[\r\n]|#[^\r\n\v\f\x85\u2028\u2029]*)"
     r"|(?P<fraction>[0-9]+/[0-9]+)"
     r"|(?P<mark>[(){};])"
     r"|(?P<word>[^ \t\u00a0\u202f\r\n#(){};]+)"

@@ -12,7 +12,9 @@ const digits = ascii_set("0123456789")
 fn is_blank(c: Char) -> Bool { c is ' ' | '\t' | '\u{a0}' | '\u{202f}' }
 
 // A comment ends wherever an editor may start a new line, so that it can't hide an entry.
-fn ends_comment(c: Char) -> Bool { c is '\n' | '\r' | '\u{85}' | '\u{2028}' | '\u{2029}' }
+fn ends_comment(c: Char) -> Bool {
+  c is '\n' | '\u{b}' | '\u{c}' | '\r' | '\u{85}' | '\u{2028}' | '\u{2029}'
+}
 
 fn continues_word(c: Char) -> Bool {
   unicode.is_letter(c) or c is '-' | '.' | '\'' | '’' | '\u{300}'..='\u{36f}'
