@@ -56,6 +56,12 @@ test "a comment ends at a word processor's line break or page break" {
   expect read("A; # note{each("\u{b}", "\u{c}")}B;\nC") == `1:10 expected a name, '(' or '{'`
 }
 
+test "an invisible character can't disguise a name or a remainder" {
+  expect read("Marc; Marc\u{34f}") == "1:11 expected ';' or the end of the file"
+  expect read("reste\u{34f} A; reste\u{34f} B") == `1:6 expected a name, '(' or '{'`
+  expect read("Marc; \u{3164}") == `1:7 expected a name, '(' or '{'`
+}
+
 test "nesting that would overflow the stack is refused" {
   expect read("(".repeat(100_000)).ends_with("the groups are nested too deeply")
 }
