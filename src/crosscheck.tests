@@ -78,3 +78,14 @@ test "in neither reader does a comment go on past any kind of line break" {
     expect Old.read("A # note{c}?") fails old.Refused { .. }
   }
 }
+
+test "neither reader takes an invisible character for part of a word" {
+  invisibles = characters_where(unicode.is_default_ignorable)
+  expect invisibles.has('\u{200b}')
+  for c in invisibles {
+    for text in ["A; {c}", "A; B{c}"] {
+      expect reader.read(text) fails _
+      expect Old.read(text) fails old.Refused { .. }
+    }
+  }
+}
