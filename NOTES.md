@@ -21,7 +21,7 @@
 
 ## Other rules
 - A name is one or more words on one line. A word begins with a letter, and may also have accents,
-  hyphens, periods and apostrophes, but no digits.
+  hyphens, periods and apostrophes, but no digits and no invisible characters.
 - `reste`, `US` and `NP` may be in any case, and can't be a word of a name.
 - Names are one person if they differ only in case, spacing, a curly apostrophe or how an accent is
   encoded. Accents count, so Léa and Lea are two people. Namesakes need different names.

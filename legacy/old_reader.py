@@ -18,6 +18,7 @@ Holder = namedtuple("Holder", "name usufruct bare_ownership")
 Token = namedtuple("Token", "kind value line")
 
 KEYWORDS = ("reste", "us", "np")
+INVISIBLE = "\u034f\u115f\u1160\u3164\uffa0"  # Unicode counts these as accents or letters.
 TOKEN = re.compile(
     r"(?P<blank>[ \t\u00a0\u202f]+)"
     r"|(?P<line_end>[\r\n]|#[^\r\n\v\f\x85\u2028\u2029]*)"
@@ -32,6 +33,8 @@ class Refused(Exception):
 
 
 def is_word(text):
+    if any(c in INVISIBLE for c in text):
+        return False
     return text[0].isalpha() and all(c.isalpha() or c in "-.'’" or "\u0300" <= c <= "\u036f" for c in text)
 
 

@@ -16,8 +16,15 @@ fn ends_comment(c: Char) -> Bool {
   c is '\n' | '\u{b}' | '\u{c}' | '\r' | '\u{85}' | '\u{2028}' | '\u{2029}'
 }
 
+// A few letters and accents are invisible, and would make one word look just like another.
+fn begins_word(c: Char) -> Bool { unicode.is_letter(c) and not unicode.is_default_ignorable(c) }
+
+fn is_accent(c: Char) -> Bool {
+  c is '\u{300}'..='\u{36f}' and not unicode.is_default_ignorable(c)
+}
+
 fn continues_word(c: Char) -> Bool {
-  unicode.is_letter(c) or c is '-' | '.' | '\'' | '’' | '\u{300}'..='\u{36f}'
+  begins_word(c) or is_accent(c) or c is '-' | '.' | '\'' | '’'
 }
 
 fn is_keyword(word: Str) -> Bool {
@@ -53,7 +60,7 @@ fn Parser.eat_mark(edit self, mark: Str) -> Bool {
 fn Parser.eat_word(edit self, accepts: fn(Str) -> Bool) -> Text? {
   var ahead = @input
   _ = ahead.eat_chars_while(is_blank)
-  if not unicode.is_letter(try ahead.peek()) { return none }
+  if not begins_word(try ahead.peek()) { return none }
   word = ahead.eat_chars_while(continues_word)
   if not accepts(word) { return none }
   @input = ahead
