@@ -24,6 +24,11 @@ test "a person in several branches gets their sum" {
     == ["Léa 61/126 61/126", "B 65/126 65/126"]
 }
 
+test "a space after an initial, or another apostrophe, doesn't split a person's share" {
+  expect shares("J.P. Martin; J. P. Martin") == ["J.P. Martin 1 1"]
+  expect shares("d'Arc; d\u{2bc}Arc; d’ Arc") == ["d'Arc 1 1"]
+}
+
 test "halving a hundred times loses nothing" {
   text = "A; (".repeat(99) + "A; B" + ")".repeat(99)
   (most, least) = ("1267650600228229401496703205375", "1267650600228229401496703205376")
