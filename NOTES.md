@@ -23,8 +23,9 @@
 - A name is one or more words on one line. A word begins with a letter, and may also have accents,
   hyphens, periods and apostrophes, but no digits and no invisible characters.
 - `reste`, `US` and `NP` may be in any case, and can't be a word of a name.
-- Names are one person if they differ only in case, spacing, a curly apostrophe or how an accent is
-  encoded. Accents count, so Léa and Lea are two people. Namesakes need different names.
+- Names are one person if they differ only in case, a curly apostrophe, how an accent is encoded,
+  the number of spaces between words, or a space after a period, a hyphen or an apostrophe. Any other
+  difference makes two people. Namesakes need different names.
 - Holders of usufruct are listed first, and then the others, each in the file's order and under the
   first spelling that's met that way.
 - A share is always written as a fraction, such as `1/1`. `0/1` is allowed, and there's no limit on

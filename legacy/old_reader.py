@@ -134,8 +134,8 @@ def fractions_of(group):
 
 
 def name_key(name):
-    folded = unicodedata.normalize("NFD", name.replace("’", "'")).casefold()
-    return unicodedata.normalize("NFC", folded)
+    folded = unicodedata.normalize("NFC", unicodedata.normalize("NFD", name).casefold())
+    return re.sub(r"([.'-]) ", r"\1", re.sub("[’\u02bc]", "'", folded))
 
 
 def shares(tree):

@@ -7,7 +7,12 @@ pub data Name {
   key: Text,  // Two names with the same key are the same person.
 }
 
-pub fn Name.new(text: Str) -> Name { Name { text, key: unicode.name_key(text.replace("’", "'")) } }
+// The text has one space between its words.
+pub fn Name.new(text: Str) -> Name {
+  var key = unicode.name_key(text).replace("’", "'").replace("\u{2bc}", "'")
+  for mark in [".", "-", "'"] { key = key.replace("{mark} ", mark) }
+  Name { text, key }
+}
 
 pub type Portion = stated(Fraction) | remainder(line: Int) | equal
 
