@@ -1,3 +1,4 @@
+import tasks
 import ./parser
 
 fn shares(text: Str) -> List<Text> {
@@ -41,4 +42,9 @@ test "a faulty file gives nobody anything" {
   }
 
   expect shares(`{US A; NP (1/2 B)}`) fails Refusal { .. }
+}
+
+test "many names deep inside brackets take little memory" {
+  text = "(".repeat(999) + "A; ".repeat(999) + "A" + ")".repeat(999)
+  expect tasks.isolated(limits: tasks.Limits { memory: 16 << 20 }, () => shares(text)) == ["A 1 1"]
 }
