@@ -48,3 +48,23 @@ test "many names deep inside brackets take little memory" {
   text = "(".repeat(999) + "A; ".repeat(999) + "A" + ")".repeat(999)
   expect tasks.isolated(limits: tasks.Limits { memory: 16 << 20 }, () => shares(text)) == ["A 1 1"]
 }
+
+table Level | opening: Str {
+  alone     | "("
+  equal     | "B; ("
+  stated    | "2/3 B; 1/3 ("
+  remainder | "1/7 B; reste ("
+}
+
+test "the memory for a file's shares follows its size, however its groups nest" (
+  levels: [Level; 4],
+  depth: u8,
+  width: u8,
+) {
+  text = List.filled_by(depth, at => levels[at % levels.size].opening).join("")
+    + "A; ".repeat(width)
+    + `{US A; NP B}`
+    + ")".repeat(depth)
+  limits = tasks.Limits { memory: (1 << 20) + 1000 * text.size }
+  expect tasks.isolated(limits: limits, () => shares(text)).size == 2
+}
