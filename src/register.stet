@@ -10,19 +10,44 @@ pub type Origin = stated | remainder | equal
 // The part of one group that an entry takes.
 pub data Step { fraction: Fraction, origin: Origin }
 
+// The entries of a group share the steps that lead to it.
+type Trail = start | after(earlier: Frozen<Trail>, step: Step)
+
+spec fn listed(trail: Trail) -> [Step] {
+  match trail {
+    :start => []
+    :after(earlier, step) => listed(earlier) + [step]
+  }
+}
+
+fn steps_along(trail: Trail) -> List<Step> {
+  claim result == listed(trail)
+
+  :after(earlier, step) = trail else return []
+  var steps = steps_along(earlier)
+  steps.push(step)
+  steps
+}
+
 // The steps from the whole property down to some entry.
-pub type Chain { pub readonly steps: List<Step>, pub readonly share: Fraction }
-  claim same(@share.value(), product(@steps))
+pub type Chain { trail: Frozen<Trail>, pub readonly share: Fraction }
+  claim same(@share.value(), product(listed(@trail)))
 
 spec fn product(steps: [Step]) -> Ratio {
   last = steps.last() else return whole(1)
   times(product(steps[..steps.size - 1]), last.fraction.value())
 }
 
+pub fn Chain.steps(self) -> List<Step> {
+  claim same(@share.value(), product(result))
+
+  steps_along(@trail)
+}
+
 pub fn Chain.new() -> Chain {
   claim result.share.value() == whole(1)
 
-  Chain { steps: [], share: Fraction.one() }
+  Chain { trail: Frozen.of(Trail.start), share: Fraction.one() }
 }
 
 pub fn Chain.then(self, step: Step) -> Chain {
@@ -30,8 +55,8 @@ pub fn Chain.then(self, step: Step) -> Chain {
 
   share = @share.mul(step.fraction)
   spec factor = step.fraction.value()
-  proof ratio.times_keeps_same(@share.value(), product(@steps), factor, factor)
-  Chain { steps: @steps + [step], share }
+  proof ratio.times_keeps_same(@share.value(), product(listed(@trail)), factor, factor)
+  Chain { trail: Frozen.of(Trail.after(@trail, step)), share }
 }
 
 // One place where the file names a person.

@@ -75,7 +75,8 @@ fn step_text(step: Step) -> Text {
 
 fn branch_line(branch: Branch) -> Text {
   // An entry that's alone in its group, with no fraction, divides nothing.
-  steps = branch.chain.steps.filter(step => not (step.origin is :equal and step.fraction.is_one()))
+  steps =
+    branch.chain.steps().filter(step => not (step.origin is :equal and step.fraction.is_one()))
   "    line {branch.line}: {equation(steps.map(step_text), "×", "{branch.chain.share}")}\n"
 }
 
