@@ -4,6 +4,7 @@ import glue
 import server/scenarios {
   CommandResult, check_all_or_nothing, check_concurrent, read_file, run_command,
 }
+import sim
 import ./drafts { Ambiguous }
 import ./exact { Exact }
 import ./notation { Right }
@@ -160,6 +161,7 @@ FakeOld is Old {
   fn read(self, _text: Str) -> List<old.Holder> {
     if @owner == "refuse" { fail old.Refused { reason: "no" } }
     if @owner == "raise" { fail glue.LibraryError { message: "KeyError" } }
+    if @owner == "crash" { panic("Python's process has ended") }
     all = old.Share { numerator: Nat.from_u64(1), denominator: Nat.from_u64(1) }
     [old.Holder { name: @owner, usufruct: all, bare_ownership: all }]
   }
@@ -167,6 +169,7 @@ FakeOld is Old {
   fn rewrite(self, _text: Str) -> Text {
     if @rewritten == "refuse" { fail old.Refused { reason: "no" } }
     if @rewritten == "raise" { fail glue.LibraryError { message: "KeyError" } }
+    if @rewritten == "crash" { panic("Python's process has ended") }
     @rewritten
   }
 }
@@ -201,6 +204,14 @@ test "a rewritten file that disagrees or fails is reported" with scenarios {
   expect_unconfirmed(FakeOld { rewritten }, [
     "old reader: same shares",
     "rewritten file: {finding}",
+  ])
+}
+
+test "the shares are printed even if Python crashes" with scenarios {
+  sim.allow_panics(1)
+  expect_unconfirmed(FakeOld { owner: "crash" }, [
+    "old reader: NOT COMPARED: Python crashed",
+    "rewritten file: same shares",
   ])
 }
 
