@@ -215,6 +215,25 @@ test "the shares are printed even if Python crashes" with scenarios {
   ])
 }
 
+test "nothing that the old code does can cost the shares, or change a refusal" with scenarios {
+  sim.allow_panics(3)
+  behaviors: List<Text> = ["A", "B", "refuse", "raise", "crash"]
+  fake = FakeOld { owner: each(behaviors), rewritten: each(behaviors) }
+  agrees = fake.owner == "A" and fake.rewritten == "A"
+  with Old = fake {
+    with_file("A", () => {
+      ran = run_command("in --rewrite out")
+      expect ran.stdout.starts_with("Holder  Usufruct  Bare ownership\nA       1         1\n")
+      expect ran.exit_code == if agrees { 0 } else { 3 }
+      expect (read_file("out") is not none) == agrees
+
+      scenarios.write_file("faulty", "1/2 A")
+      refused = run_command("faulty")
+      expect refused.exit_code == 1 and refused.stdout == ""
+    })
+  }
+}
+
 // Stands in for old code that names the right people, but may give them other shares.
 shared type MistakenOld { holders: List<old.Holder>, rewritten: Text }
 
