@@ -1,5 +1,7 @@
-// Checks the new reader's answer against the old Python code.
+// Checks the new reader's answer against the old Python code. A crash of Python's process is a
+// panic here, so each call of that code is isolated.
 import glue
+import tasks
 import ./compare { Difference, Row }
 import ./fraction { Fraction }
 import ./notation { Name }
@@ -12,7 +14,8 @@ pub type Verdict =
   | same
   | different(List<Difference>)
   | refused(reason: Text)
-  | broken(reason: Text)  // The Python code raised an exception that it doesn't mean to.
+  // The Python code crashed, or raised an exception that it doesn't mean to.
+  | broken(reason: Text)
 
 pub data Comparison { old_reader: Verdict, rewritten_file: Verdict, rewritten_text: Text? }
 
@@ -87,10 +90,11 @@ fn old_rows(holders: [old.Holder]) -> List<Row> {
 fn check_old_reader(text: Str, register: Register) -> Verdict {
   claim if result is :same { old_reader_confirms(text, register) }
 
-  holders = Old.read(text) catch e {
+  holders = tasks.isolated(() => Old.read(text)) catch e {
     return match e {
       old.Refused(refusal) => :refused(refusal.reason)
       glue.LibraryError(error) => :broken(error.message)
+      tasks.StopReport(_) => :broken("Python crashed")
     }
   }
 
@@ -114,10 +118,11 @@ pub fn run(text: Str, register: Register) -> Comparison {
   }
 
   old_reader = check_old_reader(text, register)
-  rewritten = Old.rewrite(text) catch e {
+  rewritten = tasks.isolated(() => Old.rewrite(text)) catch e {
     rewritten_file: Verdict = match e {
       old.Refused(refusal) => :refused(refusal.reason)
       glue.LibraryError(error) => :broken(error.message)
+      tasks.StopReport(_) => :broken("Python crashed")
     }
 
     return Comparison { old_reader, rewritten_file, rewritten_text: none }
@@ -132,10 +137,11 @@ pub fn run(text: Str, register: Register) -> Comparison {
 
 // Says what the old reader makes of a file that the new one has refused.
 pub fn second_opinion(text: Str) -> Text {
-  _ = Old.read(text) catch e {
+  _ = tasks.isolated(() => Old.read(text)) catch e {
     return match e {
       old.Refused(_) => "the old reader refuses it too"
       glue.LibraryError(error) => "the old reader failed: {error.message}"
+      tasks.StopReport(_) => "the old reader failed: Python crashed"
     }
   }
 
