@@ -65,15 +65,17 @@ end at what the command prints, saves and exits with.
   branches that name them. Neither right is ever counted as the other.
 - The shares of each right total exactly one. This follows from every group adding up, and doesn't
   rest on a check of the answer.
-- A file is refused exactly when it can't be parsed, or some group has two remainders, mixes equal
-  shares with others, or doesn't add up to one. It then prints no shares, and exits with 1.
+- A file that can be read is refused exactly when it can't be parsed, or some group has two
+  remainders, mixes equal shares with others, or doesn't add up to one. The command then prints no
+  shares, and exits with 1.
 - If a file parses and any group has two or more remainders, standard error says "ambiguous",
   whatever else is wrong with that group or any other.
 - The report begins with a table whose cells are each holder's two shares, in digits, under the
   right headings. The products and sums that are kept for the rest of the report are exact.
 - A comparison says "same shares" only if the other reading has the same people, each with the same
   share of each right. The exit code is 0, and the rewritten file is saved, only if both say so.
-  What's saved is the text that was compared.
+  Each verdict is listed under its own comparison.
+- A run with `--rewrite` that exits with 0 has saved the text that was compared, under that name.
 - The only way that the command writes a file is a library call that refuses a name that's taken.
 
 The proofs are about runs that finish, and take Stet's own libraries on trust. Working out a parsed
@@ -86,12 +88,15 @@ file's shares is also proved not to panic, unless the stack runs out or the chec
   report.
 - Finding two remainders in a file that also has a syntax error.
 - That fractions are in lowest terms, and so that equal shares are never reported as different.
-- Lining up the table, the text of the equations, the line numbers, the rest of a refusal's wording,
-  and which comparison each line of findings is listed under.
-- That `--rewrite` does save, and that a crash leaves the whole file or none.
+- Lining up the table, the text of the equations, the line numbers, and the rest of the wording of
+  a refusal or a difference.
+- That a crash leaves the whole rewritten file or none.
+- That the shares are still printed if Python crashes, and how much memory they take.
 - All of the Python, including src/old.py, which hands over the old reader's shares.
 
 Generated valid files are tried against an exact model (src/plans.tests) and against the old code,
 and each equation in their reports is worked out again. Generated faulty files are tried against a
 model of the refusal (src/drafts.tests), and damaged files against the old reader. The whole command
-is also run on old code that swaps the two rights, or gets a share slightly wrong.
+is also run on old code that swaps the two rights, or gets a share slightly wrong. Both readers are
+tried on generated ways of typing a name (src/notation.tests), and on all of Unicode's line breaks
+and invisible characters.

@@ -45,6 +45,7 @@ fn answer(text: Str, rewrite: cli.File?) -> Outcome {
   // A file is refused exactly when the reader refuses it, and then no shares are printed.
   claim (succeeds and result is :refused) == not reader.read(text) returned _
   claim before io.write_stdout(_) { reader.read(text) returned _ }
+  claim if succeeds and result is :refused { io.printed() == "" }
   claim if has_two_remainders(text) { succeeds and result is :refused and was_told_ambiguous() }
 
   // It's this file's own shares that are compared and printed.
@@ -72,6 +73,10 @@ fn answer(text: Str, rewrite: cli.File?) -> Outcome {
     }
   }
 
+  // It's saved under the name that was asked for, and a run that agrees has saved it.
+  claim before io.save_new(path, _, _) { rewrite is some(out) and path == out.path() }
+  claim if succeeds and result is :agreed and rewrite is not none { io.save_new returned _ }
+
   reading = reader.read(text) catch refusal {
     print_reasons(refusal.reasons)
     io.print_error("shares: {crosscheck.second_opinion(text)}")
@@ -94,11 +99,11 @@ fn answer(text: Str, rewrite: cli.File?) -> Outcome {
 }
 
 fn main() -> u8 {
-  // The answer is about the file that the command line names, and it decides the exit code.
-  claim before answer(text, _) {
+  // The answer is about the files that the command line names, and it decides the exit code.
+  claim before answer(text, rewrite) {
     any cli.read<Options>(_, _, _, _, _) returned options {
       any io.read_text(path, _) returned contents {
-        path == options.file.path() and contents == text
+        path == options.file.path() and contents == text and identical(rewrite, options.rewrite)
       }
     }
   }
@@ -106,6 +111,10 @@ fn main() -> u8 {
   claim (result == 0) == answer returned :agreed
   claim (result == 1) == answer returned :refused
   claim (result == 3) == answer returned :unconfirmed
+
+  // Every file that can be read gets an answer, and nothing else is printed but --help.
+  claim after io.read_text(_, _) returned _ { answer called }
+  claim never uses Stdout except [answer, cli.read, cli.report]
 
   options = cli.read<Options>("shares") catch e { return cli.report(e) }
   outcome = answer(io.read_text(options.file.path()), options.rewrite) catch e {

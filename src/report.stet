@@ -127,6 +127,10 @@ fn verdict_lines(subject: Str, verdict: Verdict) -> Text {
 }
 
 pub fn comparison_text(comparison: Comparison) -> Text {
+  // Each verdict is listed under its own comparison.
+  claim result.starts_with("Comparison\n" + verdict_lines("old reader", comparison.old_reader))
+  claim result.ends_with(verdict_lines("rewritten file", comparison.rewritten_file))
+
   "Comparison\n"
     + verdict_lines("old reader", comparison.old_reader)
     + verdict_lines("rewritten file", comparison.rewritten_file)
