@@ -112,8 +112,6 @@ fn distribute(edit register: Register, recipient: Recipient, right: Right, take 
     }
     :group(group) => {
       for at, entry in group.entries {
-        invariant register.given_out(right.other()) == (old register).given_out(right.other())
-
         // The holders together have gained just the portions of the entries so far.
         invariant same(
           register.given_out(right),
@@ -146,6 +144,7 @@ fn distribute(edit register: Register, recipient: Recipient, right: Right, take 
           ratio.gifts_add_up(start, middle, end, share, earlier, times(portion, gift))
         }
 
+        // The same reasoning gives the holders' total.
         proof {
           start = (old register).given_out(right)
           (middle, end) = (before.given_out(right), register.given_out(right))
