@@ -10,6 +10,14 @@
 - **Is a remainder of nothing an error?** Here it isn't. Its holder is listed with a share of 0.
 - **Are Weiß and Weiss one person?** Here they are, in both readers, since both are WEISS in
   capitals. If they're two people, their shares are added together with no warning.
+- **Should names that nearly match be flagged?** Here Léa and LEA, Lebœuf and LEBOEUF, Jean-Luc and
+  Jean Luc, Le Blanc and Leblanc, and `Marc` and `Marc.` are each two people, with no warning. If a
+  pair is one person, nobody is shown their sum. The command could warn, or refuse such a file.
+- **Do the real files have other words beside a name?** Here any word but the three keywords is part
+  of the name. So `reste à Odile` goes to "à Odile", and `Reste. A; Reste. B` and `US. A; NP. B` are
+  each accepted as two equal owners. Given the notary's variants, it could read or refuse them.
+- **Should the rewritten file be private?** Here it gets a new file's usual permissions, even if only
+  the notary can read the original. It could be made readable by its owner alone.
 
 ## Rules that must always hold
 1. Usufruct and bare ownership each total exactly one, or the file is refused.
@@ -36,6 +44,9 @@
   carriage return, is a syntax error.
 - A refusal lists every faulty group. If the file doesn't parse, it lists the first syntax error and
   then every group with two remainders, going by the brackets as they're written.
-- A refusal ends by saying what the old reader makes of the file, which doesn't change the exit code.
+- A refusal ends with what the old reader makes of the file, which doesn't change the exit code.
 - Brackets may nest 999 deep. A deeper file is refused, to keep within the stack and memory.
 - If `--rewrite` can't save, the report is still printed, and the exit code is 2.
+- If the report can't be printed in full, as after `| head`, nothing is saved, and the exit code is 2.
+- A name with a letter that's too new for the Python in use is read, but the old reader refuses it,
+  so the exit code is 3.
