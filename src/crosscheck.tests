@@ -1,6 +1,5 @@
 // These tests give generated files to the new reader and to the real Python code.
 import unicode
-import extra/ucd/breaks
 import ./drafts { Draft }
 import ./plans { Plan }
 
@@ -57,22 +56,11 @@ test "the two readers agree on which spellings are one person" {
 }
 
 // The readers could share a mistake, so the tests below take their answers from Unicode.
-fn characters_where(holds: fn(Char) -> Bool) -> List<Char> {
-  var found = List<Char>()
-  for code in 0..=0x10ffff {
-    if Char.of(u32(code)) is some(c) and holds(c) { found.push(c) }
-  }
-
-  found
-}
+// These are all of its mandatory breaks, which are classes BK, CR, LF and NL in UAX #14.
+const line_breaks = "\n\u{b}\u{c}\r\u{85}\u{2028}\u{2029}"
 
 test "in neither reader does a comment go on past any kind of line break" {
-  line_breaks = characters_where(
-    c => breaks.line_segments("x{c}y")
-      .any(segment => segment.break_kind is :mandatory and not segment.text.ends_with("y"))
-  )
-  expect line_breaks.has('\n')
-  for c in line_breaks {
+  for c in line_breaks.chars {
     // What follows is a mistake, which only goes unnoticed if it's taken as a comment.
     expect reader.read("A # note{c}?") fails _
     expect Old.read("A # note{c}?") fails old.Refused { .. }
@@ -80,7 +68,11 @@ test "in neither reader does a comment go on past any kind of line break" {
 }
 
 test "neither reader takes an invisible character for part of a word" {
-  invisibles = characters_where(unicode.is_default_ignorable)
+  var invisibles = List<Char>()
+  for code in 0..=0x10ffff {
+    if Char.of(u32(code)) is some(c) and unicode.is_default_ignorable(c) { invisibles.push(c) }
+  }
+
   expect invisibles.has('\u{200b}')
   for c in invisibles {
     for text in ["A; {c}", "A; B{c}"] {
