@@ -1,23 +1,12 @@
 # Notes
 
 ## Open questions about the spec
-- **What does the shorthand look like?** SPEC.md gives no sample, so the syntax in README.md is
-  invented. Check it against the notary's real files.
-- **May a group that gives out too much make up for one that gives out too little?** Here it may
-  not. Every group has to give out exactly what it received, even if the totals would come to one.
-- **What is the "rewritten file"?** Here it's what the old writer makes of the old reader's parse.
-  The writer stays in Python, so the new reader has to get the same shares from what it writes.
-- **Is a remainder of nothing an error?** Here it isn't. Its holder is listed with a share of 0.
-- **Are Weiß and Weiss one person?** Here they are, in both readers, since both are WEISS in
-  capitals. If they're two people, their shares are added together with no warning.
 - **Should names that nearly match be flagged?** Here Léa and LEA, Lebœuf and LEBOEUF, Jean-Luc and
   Jean Luc, Le Blanc and Leblanc, and `Marc` and `Marc.` are each two people, with no warning. If a
   pair is one person, nobody is shown their sum. The command could warn, or refuse such a file.
 - **Do the real files have other words beside a name?** Here any word but the three keywords is part
   of the name. So `reste à Odile` goes to "à Odile", and `Reste. A; Reste. B` and `US. A; NP. B` are
   each accepted as two equal owners. Given the notary's variants, it could read or refuse them.
-- **Should the rewritten file be private?** Here it gets a new file's usual permissions, even if only
-  the notary can read the original. It could be made readable by its owner alone.
 
 ## Rules that must always hold
 1. Usufruct and bare ownership each total exactly one, or the file is refused.
@@ -38,6 +27,10 @@
   first spelling that's met that way.
 - A share is always written as a fraction, such as `1/1`. `0/1` is allowed, and there's no limit on
   the digits. The report shows fractions in lowest terms.
+- A remainder of 0 is allowed, and its holder is listed with a share of 0.
+- Every group balances by itself. One that gives out too much can't make up for another.
+- The rewritten file is what the old writer makes of the old reader's parse. It's saved with a new
+  file's usual permissions, whatever the original's are.
 - A semicolon after a group's last entry is refused, since a name may be missing there.
 - No-break spaces are spaces, and a byte-order mark is skipped. Lines are counted by line feeds.
 - A comment ends at any kind of line break. A page break, or any other that isn't a line feed or a

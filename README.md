@@ -41,6 +41,9 @@ person, to a group in parentheses or to a split in braces.
 | `{US X; NP Y}` | The usufruct to X, and the bare ownership (*nue-propriété*) to Y. Outside braces, a share is of both. Neither X nor Y can hold another split. |
 | `# …` | A comment, to the end of the line. |
 
+Spellings that differ only in case are one person, and their shares are summed. That includes Weiß
+and Weiss, since both are WEISS in capitals.
+
 Every group has to give out exactly what it received. For the file above, the report begins:
 
     Holder         Usufruct  Bare ownership
