@@ -349,3 +349,32 @@ test "a crash or a failing disk leaves the whole rewritten file or none"
 test "of two runs that save under one name, only one succeeds" with scenarios, Old = FakeOld {} {
   with_file("A", () => check_concurrent("in --rewrite out", "in --rewrite out"))
 }
+
+// Runs the command on a file that both readers should refuse, and the new one for these reasons.
+fn expect_refused(text: Str, reasons: [Str]) {
+  stderr = reasons.map(reason => "shares: refused: {reason}\n").join("")
+    + "shares: the old reader refuses it too\n"
+  with_file(text, () => {
+    expect run_command("in --rewrite out") == CommandResult { exit_code: 1, stderr }
+    expect read_file("out") is none
+  })
+}
+
+test "a period doesn't hide two remainders" with scenarios {
+  expect_refused("Reste. Odile; Reste. Marc\n", [
+    "line 1: ambiguous: this group's remainder is claimed on line 1 and on line 1",
+  ])
+}
+
+test "a period doesn't make US and NP part of a name" with scenarios {
+  expect_refused("US. Odile; NP. Marc\n", [`line 1, column 1: expected a name, '(' or '{'`])
+}
+
+test "marks after a keyword are read, and left out of the rewritten file" with scenarios {
+  with_file(`1/2 Léa; reste- {US. Odile; NP.Marc}`, () => {
+    ran = run_command("in --rewrite out")
+    expect ran.exit_code == 0
+    expect ran.stdout.contains("\nOdile   1/2       0\nMarc    0         1/2\n")
+    expect read_file("out") == "1/2 Léa;\nreste \{\n  US Odile;\n  NP Marc\n}\n"
+  })
+}
