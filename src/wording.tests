@@ -1,0 +1,94 @@
+// These tests word a generated file in two ways that mean the same, and give both to each reader.
+import unicode
+import ./drafts { Ambiguous, Draft }
+import ./old { Old }
+import ./reader
+import ./report
+
+// The report, or the reasons for a refusal. A syntax error's column depends on the wording.
+fn new_answer(text: Str) -> List<Text> {
+  reading = reader.read(text) catch refusal {
+    return refusal.reasons.map(reason => match reason.cut_text(", column ") {
+      (line, some(after)) => "{line}:{after.cut(':').1 else ""}"
+      else => reason
+    })
+  }
+
+  [report.shares_text(reading)]
+}
+
+// The rewritten file and the shares, or as much of them as comes before a refusal.
+fn old_answer(text: Str) -> List<Text> {
+  rewritten = Old.rewrite(text) catch old.Refused(_) { return [] }
+  holders = Old.read(text) catch old.Refused(refusal) { return [rewritten, refusal.reason] }
+  [rewritten] + holders.map(holder => "{holder}")
+}
+
+fn expect_same_answers(worded: Str, plain: Str) {
+  expect new_answer(worded) == new_answer(plain)
+  expect old_answer(worded) == old_answer(plain)
+}
+
+table Gap  | written: Str {
+  nothing  | ""
+  space    | " "
+  no_break | "\u{a0}"
+  new_line | "\n"
+  comment  | "# reste. A;\n"
+}
+
+table Mark | written: Str {
+  period   | "."
+  hyphen   | "-"
+}
+
+data Ending { is_upper: Bool, first: Mark, others: List<Mark>, gap: Gap }
+
+// Gives the text's keywords these endings in turn, and compares it with one that has no marks.
+fn expect_marks_ignored(text: Str, endings: [Ending; 3]) {
+  var marked = "", plain = "", count = 0
+  for piece in text.split(' ') {
+    keyword = ["reste", "US", "NP"].first_where(word => piece.ends_with(word)) else {
+      marked.add("{piece} ")
+      plain.add("{piece} ")
+      continue
+    }
+
+    ending = endings[count % endings.size]
+    count += 1
+    typed = if ending.is_upper { unicode.upper(keyword) } else { unicode.lower(keyword) }
+    marks = ([ending.first] + ending.others).map(mark => mark.written).join("")
+    marked.add("{piece.trim_suffix(keyword)}{typed}{marks}{ending.gap.written}")
+    plain.add("{piece} {ending.gap.written}")
+  }
+
+  expect_same_answers(marked, plain)
+}
+
+test "marks after keywords change no share and no refusal" (draft: Draft, endings: [Ending; 3]) {
+  expect_marks_ignored(drafts.File(draft).text, endings)
+}
+
+// Each of these is a syntax error in place of any semicolon.
+table Slip    | written: Str {
+  missing     | " "
+  doubled     | ";;"
+  in_a_name   | "; Marc reste Odile;"
+  no_braces   | "; US Odile; NP Marc;"
+  twice       | "; reste reste Odile;"
+  after_right | "; NP reste Odile;"
+  with_nobody | "; reste ;"
+}
+
+test "marks hide no remainder, even in a file that doesn't parse" (
+  draft: Ambiguous,
+  slip: Slip?,
+  place: u16,
+  endings: [Ending; 3],
+) {
+  pieces = draft.file().text.split(';').list()
+  at = 1 + Int(place) % (pieces.size - 1)
+  text = pieces[..at].join(";") + (slip?.written else ";") + pieces[at..].join(";")
+  expect new_answer(text).any(reason => reason.contains(": ambiguous: "))
+  expect_marks_ignored(text, endings)
+}
