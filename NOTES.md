@@ -5,13 +5,13 @@
   Jean Luc, Le Blanc and Leblanc, and `Marc` and `Marc.` are each two people, with no warning. If a
   pair is one person, nobody is shown their sum. The command could warn, or refuse such a file.
 - **Do the real files have other words beside a name?** Here any word but the three keywords is part
-  of the name. So `reste à Odile` goes to "à Odile", and `Reste. A; Reste. B` and `US. A; NP. B` are
-  each accepted as two equal owners. Given the notary's variants, it could read or refuse them.
+  of the name. So `reste à Odile` goes to "à Odile".
 
 ## Rules that must always hold
 1. Usufruct and bare ownership each total exactly one, or the file is refused.
 2. A person named in several branches receives the exact sum of those fractions. Nothing is rounded.
-3. Two remainder claims in the same group are always reported as ambiguous.
+3. Two remainder claims in the same group are always reported as ambiguous, whatever periods or
+   hyphens follow them.
 4. A share of the usufruct never counts as bare ownership, nor the other way round.
 5. I'm never told that the old reader or the rewritten file agrees when somebody's share differs.
 6. None of my files is ever overwritten.
@@ -19,7 +19,8 @@
 ## Other rules
 - A name is one or more words on one line. A word begins with a letter, and may also have accents,
   hyphens, periods and apostrophes, but no digits and no invisible characters.
-- `reste`, `US` and `NP` may be in any case, and can't be a word of a name.
+- `reste`, `US` and `NP` may be in any case, and can't be a word of a name, with or without periods
+  or hyphens after them. So `Marc Reste. Roux` is a syntax error.
 - Names are one person if they differ only in case, a curly apostrophe, how an accent is encoded,
   the number of spaces between words, or a space after a period, a hyphen or an apostrophe. Any other
   difference makes two people. Namesakes need different names.

@@ -10,8 +10,8 @@ Build it with Python 3.11 or later and a C compiler installed, and ship all of o
     out/shares examples/varenne.txt
     out/shares examples/varenne.txt --rewrite tidy.txt
 
-`--rewrite` saves the rewritten file, if everything agrees and the name is free. It has no comments,
-and its fractions are in lowest terms.
+`--rewrite` saves the rewritten file, if everything agrees and the name is free. It has no comments
+and no marks after keywords, and its fractions are in lowest terms.
 
 | Exit code | Meaning |
 |-|-|
@@ -40,6 +40,9 @@ person, to a group in parentheses or to a split in braces.
 | `(X; Y; Z)` | Equal shares. No entry in such a group may have a fraction or `reste`. |
 | `{US X; NP Y}` | The usufruct to X, and the bare ownership (*nue-propriété*) to Y. Outside braces, a share is of both. Neither X nor Y can hold another split. |
 | `# …` | A comment, to the end of the line. |
+
+Periods and hyphens directly after `reste`, `US` or `NP` are ignored, with or without a space after
+them, so `{US. Odile; NP.Marc}` is a split. `Restem`, `N.P. Martin` and `Jean-Reste` are names.
 
 Spellings that differ only in case are one person, and their shares are summed. That includes Weiß
 and Weiss, since both are WEISS in capitals.

@@ -17,14 +17,15 @@ EQUAL = "equal"
 Holder = namedtuple("Holder", "name usufruct bare_ownership")
 Token = namedtuple("Token", "kind value line")
 
-KEYWORDS = ("reste", "us", "np")
 INVISIBLE = "\u034f\u115f\u1160\u3164\uffa0"  # Unicode counts these as accents or letters.
+IN_WORD = r"[^ \t\u00a0\u202f\r\n#(){};]"
 TOKEN = re.compile(
     r"(?P<blank>[ \t\u00a0\u202f]+)"
     r"|(?P<line_end>[\r\n]|#[^\r\n\v\f\x85\u2028\u2029]*)"
     r"|(?P<fraction>[0-9]+/[0-9]+)"
     r"|(?P<mark>[(){};])"
-    r"|(?P<word>[^ \t\u00a0\u202f\r\n#(){};]+)"
+    rf"|(?P<keyword>(?ai:reste|us|np))(?:[.-]+|(?!{IN_WORD}))"
+    rf"|(?P<word>{IN_WORD}+)"
 )
 
 
@@ -41,11 +42,11 @@ def is_word(text):
 def tokenize(text):
     tokens, line, in_name = [], 1, False
     for match in TOKEN.finditer(text.removeprefix("\ufeff")):
-        kind, value = match.lastgroup, match.group()
+        kind, value = match.lastgroup, match.group(match.lastgroup)
         if kind == "blank":
             continue
 
-        is_name = kind == "word" and value.lower() not in KEYWORDS
+        is_name = kind == "word"
         if is_name:
             if not is_word(value):
                 raise Refused(f"line {line}: {value!r} isn't a name")

@@ -25,7 +25,10 @@ const every_feature =
   "\u{feff}1/4 Léa d'A.; # x\r\nreste \{US Jo-Lu;\tNP (B; (1/3 C; 2/3 LÉA D’A.))}"
 
 const stray_characters = " \n\r\u{a0}\u{c}\u{0}\u{85}\u{200b}\u{feff}\u{301}#;()\{}/07٣²-.',_xßİ"
-const stray_words: List<Text> = ["", " reste ", "us", " NP", "1/2", "; reste D", "; 0/1 D"]
+
+const stray_words: List<Text> = [
+  "", " reste ", "us", " NP", "1/2", "; reste D", "; 0/1 D", "reste.", " us-",
+]
 
 test "the two readers treat every small damage alike" {
   chars = every_feature.char_list().map(c => "{c}")

@@ -23,8 +23,10 @@ fn is_accent(c: Char) -> Bool {
   c is '\u{300}'..='\u{36f}' and not unicode.is_default_ignorable(c)
 }
 
+fn is_period_or_hyphen(c: Char) -> Bool { c is '.' | '-' }
+
 fn continues_word(c: Char) -> Bool {
-  begins_word(c) or is_accent(c) or c is '-' | '.' | '\'' | '’'
+  begins_word(c) or is_accent(c) or is_period_or_hyphen(c) or c is '\'' | '’'
 }
 
 fn is_keyword(word: Str) -> Bool {
@@ -56,12 +58,21 @@ fn Parser.eat_mark(edit self, mark: Str) -> Bool {
   @input.eat(mark)
 }
 
+// A keyword ends at the periods and hyphens that follow it, which are dropped. Any other word keeps
+// them, and goes on.
+fn read_word(edit input: scan.Scanner) -> Text {
+  stem = input.eat_chars_while(c => continues_word(c) and not is_period_or_hyphen(c))
+  if not is_keyword(stem) { return stem + input.eat_chars_while(continues_word) }
+  _ = input.eat_chars_while(is_period_or_hyphen)
+  stem
+}
+
 // Consumes the next word on this line, if there is one and it passes the test.
 fn Parser.eat_word(edit self, accepts: fn(Str) -> Bool) -> Text? {
   var ahead = @input
   _ = ahead.eat_chars_while(is_blank)
   if not begins_word(try ahead.peek()) { return none }
-  word = ahead.eat_chars_while(continues_word)
+  word = read_word(edit ahead)
   if not accepts(word) { return none }
   @input = ahead
   word

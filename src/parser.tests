@@ -29,6 +29,14 @@ expect read("Jean-Éloi \t d’Arc\u{a0}; Mme. Œil") == "[= Jean-Éloi d’Arc@
 expect read("\u{feff}# reste X;\r\nA; # B;\rC # D") == "[= A@2, = C@2]"
 expect read("1/36893488147419103232 A") == "[1/36893488147419103232 A@1]"
 
+test "periods and hyphens end a keyword only at the start of a word" {
+  expect read(`Reste.-. {US. Odile; NP.Marc}`) == "[rest@1 <Odile@1 | Marc@1>]"
+  expect read("reste-J.-P. Roux") == "[rest@1 J.-P. Roux@1]"
+  expect read("Marc Reste. Roux") == "1:6 expected ';' or the end of the file"
+  name = each("Restem.", "Usa-Lee", "N.P. Martin", "Jean-Reste", "J.Us.", "Np'o.", "U\u{17f}. A")
+  expect read(name) == "[= {name}@1]"
+}
+
 test "a mistake is reported where it is" {
   expect read("") == `1:1 expected a name, '(' or '{'`
   expect read("(A; B;)") == `1:7 expected a name, '(' or '{'`

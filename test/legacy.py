@@ -25,6 +25,12 @@ class Reader(unittest.TestCase):
     def test_one_person_in_several_spellings(self):
         self.assertEqual(read("Léa d’Arc; LE\u0301A  D'ARC; Lea d'Arc"), ["Léa d’Arc 2/3 2/3", "Lea d'Arc 1/3 1/3"])
 
+    def test_marks_end_a_keyword_only_at_the_start_of_a_word(self):
+        self.assertEqual(read("Reste.-. {US. A; NP.B}"), ["A 1 0", "B 0 1"])
+        for name in ["Restem.", "Usa-Lee", "N.P. Martin", "Jean-Reste", "J.Us.", "Np'o.", "U\u017f. A"]:
+            with self.subTest(name):
+                self.assertEqual(read(name), [f"{name} 1 1"])
+
     def test_comments_and_line_ends(self):
         self.assertEqual(read("\ufeff# reste\r\nA\u00a0; # C;\rB"), ["A 1/2 1/2", "B 1/2 1/2"])
 
