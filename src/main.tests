@@ -378,3 +378,95 @@ test "marks after a keyword are read, and left out of the rewritten file" with s
     expect read_file("out") == "1/2 Léa;\nreste \{\n  US Odile;\n  NP Marc\n}\n"
   })
 }
+
+const odile_report = """
+  Holder  Usufruct  Bare ownership
+  Odile   3/4       3/4
+  Marc    1/4       1/4
+
+  Remainders
+    line 3: 1 - 1/4 - 1/4 = 1/2
+
+  Usufruct
+    Odile
+      line 1: 1/4
+      line 3: 1/2 (remainder)
+      sum: 1/4 + 1/2 = 3/4
+    Marc
+      line 2: 1/4
+    total: 3/4 + 1/4 = 1
+
+  Bare ownership
+    Odile
+      line 1: 1/4
+      line 3: 1/2 (remainder)
+      sum: 1/4 + 1/2 = 3/4
+    Marc
+      line 2: 1/4
+    total: 3/4 + 1/4 = 1
+
+  Comparison
+    old reader: same shares
+    rewritten file: same shares
+
+  """
+
+test "what's left à Odile goes to Odile" with scenarios {
+  with_file("1/4 Odile;\n1/4 Marc;\nreste à Odile\n", () => {
+    expect run_command("in --rewrite out") == CommandResult { stdout: odile_report }
+    expect read_file("out") == "1/4 Odile;\n1/4 Marc;\nreste Odile\n"
+  })
+}
+
+const martin = """
+  1/2 à N.P. Martin;
+  Reste... À \{
+    US. à Thomas à Kempis;
+    NP.à (René; à Renée; n. p. MARTIN)
+  }
+
+  """
+
+const martin_report = """
+  Holder           Usufruct  Bare ownership
+  N.P. Martin      1/2       2/3
+  Thomas à Kempis  1/2       0
+  René             0         1/6
+  Renée            0         1/6
+
+  Remainders
+    line 2: 1 - 1/2 = 1/2
+
+  Usufruct
+    N.P. Martin
+      line 1: 1/2
+    Thomas à Kempis
+      line 3: 1/2 (remainder)
+    total: 1/2 + 1/2 = 1
+
+  Bare ownership
+    N.P. Martin
+      line 1: 1/2
+      line 4: 1/2 (remainder) × 1/3 (equal) = 1/6
+      sum: 1/2 + 1/6 = 2/3
+    René
+      line 4: 1/2 (remainder) × 1/3 (equal) = 1/6
+    Renée
+      line 4: 1/2 (remainder) × 1/3 (equal) = 1/6
+    total: 2/3 + 1/6 + 1/6 = 1
+
+  Comparison
+    old reader: same shares
+    rewritten file: same shares
+
+  """
+
+test "à may come before any recipient, and later in a name it's part of it" with scenarios {
+  with_file(martin, () => {
+    expect run_command("in") == CommandResult { stdout: martin_report }
+  })
+}
+
+test "a name can't begin with à" with scenarios {
+  expect_refused("1/2 Marc; reste à à Odile\n", [`line 1, column 19: expected a name, '(' or '{'`])
+}
