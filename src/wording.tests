@@ -2,6 +2,7 @@
 import unicode
 import ./drafts { Ambiguous, Draft }
 import ./old { Old }
+import ./plans { Person, Plan }
 import ./reader
 import ./report
 
@@ -91,4 +92,44 @@ test "marks hide no remainder, even in a file that doesn't parse" (
   text = pieces[..at].join(";") + (slip?.written else ";") + pieces[at..].join(";")
   expect new_answer(text).any(reason => reason.contains(": ambiguous: "))
   expect_marks_ignored(text, endings)
+}
+
+// These are all the ways that Unicode has of writing the word.
+table Preposition  | written: Str {
+  lower            | "à"
+  upper            | "À"
+  lower_decomposed | "a\u{300}"
+  upper_decomposed | "A\u{300}"
+  lower_tone_mark  | "a\u{340}"
+  upper_tone_mark  | "A\u{340}"
+}
+
+data Lead { word: Preposition?, gap: Gap }
+
+// Gives the text's recipients these leads in turn, and compares it with one that has no "à".
+fn expect_prepositions_ignored(text: Str, leads: [Lead; 5]) {
+  var worded = "", plain = "", count = 0
+  for (at, c) in unicode.char_indices(text) {
+    is_person = Person.all.any(person => text[at..].starts_with(person.spelling))
+    if is_person or c is '(' | '{' {
+      lead = leads[count % leads.size]
+      count += 1
+      gap: Str = if is_person and lead.gap is :nothing { " " } else { lead.gap.written }
+      worded.add("{lead.word?.written else ""}{gap}")
+      plain.add(gap)
+    }
+
+    worded.push_char(c)
+    plain.push_char(c)
+  }
+
+  expect_same_answers(worded, plain)
+}
+
+test "à before a recipient changes nobody's share" (plan: Plan, leads: [Lead; 5]) {
+  expect_prepositions_ignored(plans.file_text(plan), leads)
+}
+
+test "à before a recipient changes no refusal" (draft: Draft, leads: [Lead; 5]) {
+  expect_prepositions_ignored(drafts.File(draft).text, leads)
 }
