@@ -4,8 +4,6 @@
 - **Should names that nearly match be flagged?** Here Léa and LEA, Lebœuf and LEBOEUF, Jean-Luc and
   Jean Luc, Le Blanc and Leblanc, and `Marc` and `Marc.` are each two people, with no warning. If a
   pair is one person, nobody is shown their sum. The command could warn, or refuse such a file.
-- **Do the real files have other words beside a name?** Here any word but the three keywords is part
-  of the name. So `reste à Odile` goes to "à Odile".
 
 ## Rules that must always hold
 1. Usufruct and bare ownership each total exactly one, or the file is refused.
@@ -15,12 +13,15 @@
 4. A share of the usufruct never counts as bare ownership, nor the other way round.
 5. I'm never told that the old reader or the rewritten file agrees when somebody's share differs.
 6. None of my files is ever overwritten.
+7. Writing `à` before a recipient never changes anybody's share.
 
 ## Other rules
 - A name is one or more words on one line. A word begins with a letter, and may also have accents,
   hyphens, periods and apostrophes, but no digits and no invisible characters.
 - `reste`, `US` and `NP` may be in any case, and can't be a word of a name, with or without periods
   or hyphens after them. So `Marc Reste. Roux` is a syntax error.
+- `à` may be on an earlier line than its recipient. It has to be a word by itself, so `À. Roux` and
+  `à-Odile` are names.
 - Names are one person if they differ only in case, a curly apostrophe, how an accent is encoded,
   the number of spaces between words, or a space after a period, a hyphen or an apostrophe. Any other
   difference makes two people. Namesakes need different names.

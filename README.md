@@ -10,8 +10,8 @@ Build it with Python 3.11 or later and a C compiler installed, and ship all of o
     out/shares examples/varenne.txt
     out/shares examples/varenne.txt --rewrite tidy.txt
 
-`--rewrite` saves the rewritten file, if everything agrees and the name is free. It has no comments
-and no marks after keywords, and its fractions are in lowest terms.
+`--rewrite` saves the rewritten file, if everything agrees and the name is free. It has no comments,
+no marks after keywords and no `à` before recipients, and its fractions are in lowest terms.
 
 | Exit code | Meaning |
 |-|-|
@@ -39,10 +39,15 @@ person, to a group in parentheses or to a split in braces.
 | `reste X` | What this group's fractions leave over. A second one in the group is ambiguous. |
 | `(X; Y; Z)` | Equal shares. No entry in such a group may have a fraction or `reste`. |
 | `{US X; NP Y}` | The usufruct to X, and the bare ownership (*nue-propriété*) to Y. Outside braces, a share is of both. Neither X nor Y can hold another split. |
+| `à X` | The same as X, before any person, parenthesis or brace, as in `reste à Odile`. |
 | `# …` | A comment, to the end of the line. |
 
 Periods and hyphens directly after `reste`, `US` or `NP` are ignored, with or without a space after
 them, so `{US. Odile; NP.Marc}` is a split. `Restem`, `N.P. Martin` and `Jean-Reste` are names.
+
+`à` may be a capital, and may stand only once, since a name can't begin with it. Later in a name, as
+in `Thomas à Kempis`, it's part of the name. **Any other word beside a name is part of it,** even an
+unaccented `A`. So `reste pour Odile` goes to somebody called "pour Odile".
 
 Spellings that differ only in case are one person, and their shares are summed. That includes Weiß
 and Weiss, since both are WEISS in capitals.

@@ -46,6 +46,9 @@ def tokenize(text):
         if kind == "blank":
             continue
 
+        if kind == "word" and not in_name and unicodedata.normalize("NFC", value) in ("à", "À"):
+            kind, value = "keyword", "à"
+
         is_name = kind == "word"
         if is_name:
             if not is_word(value):
@@ -94,6 +97,7 @@ class Parser:
         return Group(entries)
 
     def recipient(self, in_split):
+        self.accept("à")
         if self.accept("("):
             return self.group(")", in_split)
 

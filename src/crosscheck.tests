@@ -27,7 +27,7 @@ const every_feature =
 const stray_characters = " \n\r\u{a0}\u{c}\u{0}\u{85}\u{200b}\u{feff}\u{301}#;()\{}/07٣²-.',_xßİ"
 
 const stray_words: List<Text> = [
-  "", " reste ", "us", " NP", "1/2", "; reste D", "; 0/1 D", "reste.", " us-",
+  "", " reste ", "us", " NP", "1/2", "; reste D", "; 0/1 D", "reste.", " us-", " à ", "À",
 ]
 
 test "the two readers treat every small damage alike" {
@@ -49,7 +49,7 @@ test "the two readers agree on which spellings are one person" {
   for code in 0x41..0x2000 {
     if code is 0x530..=0x1dff { continue }  // This leaves Latin, Greek and Cyrillic.
     if Char.of(u32(code)) is some(c) and unicode.is_letter(c) {
-      for accent in ["", "\u{301}", "\u{308}", "\u{327}"] { names.push("{c}{accent}") }
+      for accent in ["", "\u{301}", "\u{308}", "\u{327}"] { names.push("Jo {c}{accent}") }
     }
   }
 

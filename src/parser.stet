@@ -58,6 +58,8 @@ fn Parser.eat_mark(edit self, mark: Str) -> Bool {
   @input.eat(mark)
 }
 
+fn is_preposition(word: Str) -> Bool { unicode.nfc(word) is "à" | "À" }
+
 // A keyword ends at the periods and hyphens that follow it, which are dropped. Any other word keeps
 // them, and goes on.
 fn read_word(edit input: scan.Scanner) -> Text {
@@ -105,9 +107,9 @@ fn Parser.portion(edit self) -> Portion {
 // noticed.
 fn Parser.holder(edit self) -> Recipient {
   line = @line()
-  var words = List<Text>()
+  first = @eat_word(word => not is_keyword(word) and not is_preposition(word))
+  var words: List<Text> = [first else fail @expected(`a name, '(' or '{'`)]
   while @eat_word(word => not is_keyword(word)) is some(word) { words.push(word) }
-  if words.is_empty() { fail @expected(`a name, '(' or '{'`) }
   :holder(Name(words.join(" ")), line)
 }
 
@@ -135,6 +137,7 @@ fn Parser.recipient(edit self, is_in_split: Bool) -> Recipient {
   max_depth 1000
 
   @skip_space()
+  if @eat_word(is_preposition) is not none { @skip_space() }
   start = @input.offset()
   if @input.eat("(") {
     group = @group(start, is_in_split)

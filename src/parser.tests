@@ -37,6 +37,15 @@ test "periods and hyphens end a keyword only at the start of a word" {
   expect read(name) == "[= {name}@1]"
 }
 
+test "à stands once before a recipient, and is only part of a name after its first word" {
+  expect read("à\n(À # B\nA; à Thomas à Kempis à)") == "[= [= A@3, = Thomas à Kempis à@3]]"
+  expect read(each("à à A", "à À", "à 1/2 A", "à reste A", "à ;A", "à "))
+    == `1:3 expected a name, '(' or '{'`
+  expect read(`{à US A; NP B}`) == "1:2 expected US"
+  name = each("A Odile", "a", "á Odile", "À. Roux", "àOdile", "à\u{301} Odile")
+  expect read(name) == "[= {name}@1]"
+}
+
 test "a mistake is reported where it is" {
   expect read("") == `1:1 expected a name, '(' or '{'`
   expect read("(A; B;)") == `1:7 expected a name, '(' or '{'`

@@ -31,6 +31,14 @@ class Reader(unittest.TestCase):
             with self.subTest(name):
                 self.assertEqual(read(name), [f"{name} 1 1"])
 
+    def test_a_name_may_have_the_preposition_but_not_begin_with_it(self):
+        for name in ["Thomas à Kempis à", "A Odile", "a", "á Odile", "À. Roux", "àOdile"]:
+            with self.subTest(name):
+                self.assertEqual(read(f"à {name}; {name}"), [f"{name} 1 1"])
+        for text in ["à", "à à A", "à\nÀ (A)", "à 1/1 A", "à reste A", "A; à", "{à US A; NP B}"]:
+            with self.subTest(text), self.assertRaises(Refused):
+                read(text)
+
     def test_comments_and_line_ends(self):
         self.assertEqual(read("\ufeff# reste\r\nA\u00a0; # C;\rB"), ["A 1/2 1/2", "B 1/2 1/2"])
 
