@@ -470,3 +470,26 @@ test "à may come before any recipient, and later in a name it's part of it" wit
 test "a name can't begin with à" with scenarios {
   expect_refused("1/2 Marc; reste à à Odile\n", [`line 1, column 19: expected a name, '(' or '{'`])
 }
+
+test "a name that's typed with and without its accent refuses the file" with scenarios {
+  expect_refused("Léa Roux;\nMarc;\nLEA ROUX\n", [
+    "line 1: these names may be one person: Léa Roux (line 1), LEA ROUX (line 3)",
+  ])
+}
+
+test "names that look alike are refused even if they hold different rights" with scenarios {
+  expect_refused("\{US Jean-Luc Lebœuf;\n NP (Odile; JEAN LUC LE BOEUF)}\n", [
+    "line 1: these names may be one person: Jean-Luc Lebœuf (line 1), JEAN LUC LE BOEUF (line 2)",
+  ])
+}
+
+test "names that look alike don't hide two remainders" with scenarios {
+  expect_refused("reste- Marc;\nreste à Marc.\n", [
+    "line 1: ambiguous: this group's remainder is claimed on line 1 and on line 2",
+    "line 1: these names may be one person: Marc (line 1), Marc. (line 2)",
+  ])
+}
+
+test "a file that doesn't parse isn't searched for names that look alike" with scenarios {
+  expect_refused("Léa; Lea;", [`line 1, column 10: expected a name, '(' or '{'`])
+}
