@@ -14,6 +14,23 @@ pub fn Name.new(text: Str) -> Name {
   Name { text, key }
 }
 
+pub fn is_combining_accent(c: Char) -> Bool { c is '\u{300}'..='\u{36f}' }
+
+// What's left of a key without the details that are often typed differently.
+pub fn likeness(key: Str) -> Text {
+  var letters = ""
+  for c in unicode.nfd(key).chars {
+    match c {
+      ' ' | '.' | '-' | '\'' => {}
+      'œ' => letters.add("oe")
+      'æ' => letters.add("ae")
+      else => if not is_combining_accent(c) { letters.push_char(c) }
+    }
+  }
+
+  letters
+}
+
 pub type Portion = stated(Fraction) | remainder(line: Int) | equal
 
 pub type Recipient =

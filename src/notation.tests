@@ -1,17 +1,24 @@
 // The claims take a name's key on trust. These tests say which spellings are one person.
 import unicode
+import ./drafts { Draft }
 import ./old { Old }
 import ./reader
 
-table Word | written: Str {
-  j        | "J"
-  le       | "Le"
-  lea      | "Lea"
-  accented | "Léa"
-  francois | "François"
+// Words with the same letters look alike.
+table Word   | written: Str | letters: Str {
+  j          | "J"          | "j"
+  le         | "Le"         | "le"
+  lea        | "Lea"        | "lea"
+  accented   | "Léa"        | "lea"
+  francois   | "François"   | "francois"
+  no_cedilla | "Francois"   | "francois"
+  oe_joined  | "Bœuf"       | "boeuf"
+  oe_apart   | "Boeuf"      | "boeuf"
+  ae_joined  | "Lǽa"        | "laea"
+  ae_apart   | "Laea"       | "laea"
 }
 
-type Joint = space | period | hyphen | apostrophe
+type Joint = nothing | space | period | hyphen | apostrophe
 
 table Gap  | written: Str {
   nothing  | ""
@@ -34,6 +41,7 @@ data Piece { joint: Joint, word: Word, style: Style }
 
 fn Piece.typed(self) -> Text {
   joint = match @joint {
+    :nothing => ""
     :space => " "
     :period => "."
     :hyphen => "-"
@@ -46,10 +54,15 @@ fn Piece.typed(self) -> Text {
     :lower => unicode.lower(@word.written)
   }
 
-  "{joint}{@style.gap.written}{if @style.is_decomposed { unicode.nfd(word) } else { word }}"
+  gap: Str = if @joint is :nothing { "" } else { @style.gap.written }
+  "{joint}{gap}{if @style.is_decomposed { unicode.nfd(word) } else { word }}"
 }
 
 fn typed_name(pieces: [Piece]) -> Text { "D" + pieces.map(piece => piece.typed()).join("") }
+
+fn Piece.is_same_person(self, other: Piece) -> Bool {
+  @joint == other.joint and @word == other.word
+}
 
 fn expect_holders(first: [Piece], second: [Piece], count: Int) {
   text = "{typed_name(first)}; {typed_name(second)}"
@@ -63,11 +76,70 @@ test "a name is one person however it's typed" (typings: List<(Piece, Style)>) {
 }
 
 test "another word, accent or mark makes another person" (shared: List<Piece>, a: Piece, b: Piece) {
-  is_same = a.joint == b.joint and a.word == b.word
-  expect_holders(shared + [a], shared + [b], if is_same { 1 } else { 2 })
+  expect_holders(shared + [a], shared + [b], if a.is_same_person(b) { 1 } else { 2 })
 }
 
 test "two words aren't the same as one" {
   expect reader.read("Le Blanc; Leblanc").register.holders.size == 2
   expect Old.read("Le Blanc; Leblanc").size == 2
+}
+
+// Where a file first names somebody.
+data Named { piece: Piece, spelling: Text, line: Int }
+
+// Puts these names in turn in Odile's place. Returns the text, and each of those people once.
+fn renamed(text: Str, pieces: [Piece; 6]) -> (Text, List<Named>) {
+  var out = "", people = List<Named>()
+  for at, part in text.split_text("Odile").list() {
+    if at > 0 {
+      piece = pieces[at % pieces.size]
+      name = typed_name([piece])
+      if not people.any(person => person.piece.is_same_person(piece)) {
+        spelling = unicode.words(name).list().join(" ")
+        people.push(Named { piece, spelling, line: out.count("\n") + 1 })
+      }
+
+      out.add(name)
+    }
+
+    out.add(part)
+  }
+
+  (out, people)
+}
+
+fn alike_sets(people: [Named]) -> List<List<Named>> {
+  var sets = List<List<Named>>()
+  for person in people {
+    set = people.filter(other => other.piece.word.letters == person.piece.word.letters)
+    if set.size > 1 and set[0] == person { sets.push(set) }
+  }
+
+  sets
+}
+
+fn reasons(text: Str) -> List<Text> {
+  _ = reader.read(text) catch refusal { return refusal.reasons }
+  []
+}
+
+test "each set of names that look alike is a reason, after any faulty groups" (
+  draft: Draft,
+  pieces: [Piece; 6],
+) {
+  file = drafts.File(draft)
+  (text, people) = renamed("{file.text};\n\{US Odile;\nNP (Odile; Odile)};\nOdile", pieces)
+  sets = alike_sets(people)
+  expected = sets.map(set => {
+    names = set.map(person => "{person.spelling} (line {person.line})").join(", ")
+    "line {set[0].line}: these names may be one person: {names}"
+  })
+
+  expect reasons(text) == file.reasons + expected
+
+  if file.reasons.is_empty() and sets.is_empty() {
+    expect Old.read(text).size == reader.read(text).register.holders.size
+  } else {
+    expect Old.read(text) fails old.Refused { .. }
+  }
 }

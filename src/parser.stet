@@ -4,7 +4,7 @@ import scan { ParseError }
 import system
 import unicode
 import ./fraction { Fraction }
-import ./notation { Entry, Group, Name, Portion, Recipient }
+import ./notation { Entry, Group, Name, Portion, Recipient, is_combining_accent }
 
 const digits = ascii_set("0123456789")
 
@@ -19,9 +19,7 @@ fn ends_comment(c: Char) -> Bool {
 // A few letters and accents are invisible, and would make one word look just like another.
 fn begins_word(c: Char) -> Bool { unicode.is_letter(c) and not unicode.is_default_ignorable(c) }
 
-fn is_accent(c: Char) -> Bool {
-  c is '\u{300}'..='\u{36f}' and not unicode.is_default_ignorable(c)
-}
+fn is_accent(c: Char) -> Bool { is_combining_accent(c) and not unicode.is_default_ignorable(c) }
 
 fn is_period_or_hyphen(c: Char) -> Bool { c is '.' | '-' }
 

@@ -1,6 +1,6 @@
 // The new reader, from a file's text to its shares.
 import ./faults { Problem, ambiguous_groups, is_balanced_throughout, says_ambiguous }
-import ./notation { Recipient }
+import ./notation { Recipient, likeness }
 import ./parser
 import ./register { Register }
 import ./shares
@@ -9,6 +9,11 @@ import ./shares
 pub type Reading { pub readonly file: Recipient, pub readonly register: Register }
   claim is_balanced_throughout(@file)
   claim shares.resolves_to(@file, @register)
+
+  // No two holders' names look alike. A report can only be made from a Reading.
+  claim every a, _ in @register.holders {
+    every b, _ in @register.holders { a == b or likeness(a) != likeness(b) }
+  }
 
 pub data Refused { reasons: List<Text> }
 
