@@ -1,19 +1,18 @@
 # Notes
 
 ## Open questions about the spec
-- **Should names that nearly match be flagged?** Here Léa and LEA, Lebœuf and LEBOEUF, Jean-Luc and
-  Jean Luc, Le Blanc and Leblanc, and `Marc` and `Marc.` are each two people, with no warning. If a
-  pair is one person, nobody is shown their sum. The command could warn, or refuse such a file.
+None.
 
 ## Rules that must always hold
 1. Usufruct and bare ownership each total exactly one, or the file is refused.
 2. A person named in several branches receives the exact sum of those fractions. Nothing is rounded.
 3. Two remainder claims in the same group are always reported as ambiguous, whatever periods or
-   hyphens follow them.
+   hyphens follow them and whatever names look alike.
 4. A share of the usufruct never counts as bare ownership, nor the other way round.
 5. I'm never told that the old reader or the rewritten file agrees when somebody's share differs.
 6. None of my files is ever overwritten.
 7. Writing `à` before a recipient never changes anybody's share.
+8. No report ever lists two holders whose names look alike.
 
 ## Other rules
 - A name is one or more words on one line. A word begins with a letter, and may also have accents,
@@ -22,9 +21,9 @@
   or hyphens after them. So `Marc Reste. Roux` is a syntax error.
 - `à` may be on an earlier line than its recipient. It has to be a word by itself, so `À. Roux` and
   `à-Odile` are names.
-- Names are one person if they differ only in case, a curly apostrophe, how an accent is encoded,
-  the number of spaces between words, or a space after a period, a hyphen or an apostrophe. Any other
-  difference makes two people. Namesakes need different names.
+- An accent is one of Unicode's marks from U+0300 to U+036F, typed alone or as part of a letter. So ø
+  and ł don't look like o and l. The Greek iota subscript counts as ι, as it does in capitals.
+- Names that look alike refuse the file even if one of them has a share of 0.
 - Holders of usufruct are listed first, and then the others, each in the file's order and under the
   first spelling that's met that way.
 - A share is always written as a fraction, such as `1/1`. `0/1` is allowed, and there's no limit on
@@ -37,8 +36,11 @@
 - No-break spaces are spaces, and a byte-order mark is skipped. Lines are counted by line feeds.
 - A comment ends at any kind of line break. A page break, or any other that isn't a line feed or a
   carriage return, is a syntax error.
-- A refusal lists every faulty group. If the file doesn't parse, it lists the first syntax error and
-  then every group with two remainders, going by the brackets as they're written.
+- A refusal lists every faulty group, and then each set of names that look alike, in the order that
+  the sets first appear. A set has each of its people once, in the file's order, with the spelling
+  and line where the file first names them.
+- If the file doesn't parse, the refusal lists just the first syntax error and then every group with
+  two remainders, going by the brackets as they're written.
 - A refusal ends with what the old reader makes of the file, which doesn't change the exit code.
 - Brackets may nest 999 deep. A deeper file is refused, to keep within the stack and memory.
 - If `--rewrite` can't save, the report is still printed, and the exit code is 2.

@@ -49,9 +49,6 @@ them, so `{US. Odile; NP.Marc}` is a split. `Restem`, `N.P. Martin` and `Jean-Re
 in `Thomas à Kempis`, it's part of the name. **Any other word beside a name is part of it,** even an
 unaccented `A`. So `reste pour Odile` goes to somebody called "pour Odile".
 
-Spellings that differ only in case are one person, and their shares are summed. That includes Weiß
-and Weiss, since both are WEISS in capitals.
-
 Every group has to give out exactly what it received. For the file above, the report begins:
 
     Holder         Usufruct  Bare ownership
@@ -68,6 +65,24 @@ The arithmetic follows, as in Marc's bare ownership:
       line 6: 2/5 (remainder) × 1/3 (equal) = 2/15
       sum: 1/10 + 2/15 = 7/30
 
+## Who is one person
+
+Spellings are **one person**, whose shares are summed, if they differ only in case, a curly
+apostrophe, how an accent is encoded, the number of spaces between words, or a space after a period,
+a hyphen or an apostrophe. Weiß and Weiss are one person, since both are WEISS in capitals.
+Namesakes need different names.
+
+Two other names **look alike** if they'd be one person with all accents, cedillas, spaces, periods,
+hyphens and apostrophes dropped, and œ and æ read as oe and ae. Lebœuf and LEBOEUF look alike, and so
+do Jean-Luc and Jean Luc. The file can't settle whether they're one person, so it's refused:
+
+    shares: refused: line 1: these names may be one person: Léa Roux (line 1), LEA ROUX (line 3)
+
+Spell them the same if they're one person, and add a first name or another word if they're two.
+
+**Any other difference makes two people,** with no warning. René and Renée are two, and so are Odile
+and Mme Odile.
+
 ## What's proved, checked and tested
 
 **Proved.** The proofs begin at what the parser makes of the file that the command line names, and
@@ -76,11 +91,12 @@ end at what the command prints, saves and exits with.
   branches that name them. Neither right is ever counted as the other.
 - The shares of each right total exactly one. This follows from every group adding up, and doesn't
   rest on a check of the answer.
-- A file that can be read is refused exactly when it can't be parsed, or some group has two
-  remainders, mixes equal shares with others, or doesn't add up to one. The command then prints no
-  shares, and exits with 1.
+- A file that can be read is refused exactly when it can't be parsed, two of its names look alike,
+  or some group has two remainders, mixes equal shares with others, or doesn't add up to one. The
+  command then prints no shares, and exits with 1.
+- No report has two holders who look alike. Which spellings look alike is only tested.
 - If a file parses and any group has two or more remainders, standard error says "ambiguous",
-  whatever else is wrong with that group or any other.
+  whatever else is wrong with that group, any other or the names.
 - The report begins with a table whose cells are each holder's two shares, in digits, under the
   right headings. The products and sums that are kept for the rest of the report are exact.
 - A comparison says "same shares" only if the other reading has the same people, each with the same
@@ -95,8 +111,9 @@ file's shares is also proved not to panic, unless the stack runs out or the chec
 **Checked on every run:** reducing a fraction doesn't change its value.
 
 **Only tested:**
-- Parsing, deciding which spellings are one person, and the name and place of each holder in the
-  report.
+- Parsing, including the marks after keywords, and that `à` changes nobody's share.
+- Which spellings are one person or look alike, which names a refusal lists, and the name and place
+  of each holder in the report.
 - Finding two remainders in a file that also has a syntax error.
 - That fractions are in lowest terms, and so that equal shares are never reported as different.
 - Lining up the table, the text of the equations, the line numbers, and the rest of the wording of
@@ -109,5 +126,6 @@ Generated valid files are tried against an exact model (src/plans.tests) and aga
 and each equation in their reports is worked out again. Generated faulty files are tried against a
 model of the refusal (src/drafts.tests), and damaged files against the old reader. The whole command
 is also run on old code that swaps the two rights, or gets a share slightly wrong. Both readers are
-tried on generated ways of typing a name (src/notation.tests), and on all of Unicode's line breaks
-and invisible characters.
+tried on generated ways of typing a name (src/notation.tests), on generated files with and without
+`à` and marks after keywords (src/wording.tests), and on all of Unicode's line breaks and invisible
+characters. The built program is run on files of 100,000 holders (test/run.sh).

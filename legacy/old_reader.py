@@ -30,7 +30,7 @@ TOKEN = re.compile(
 
 
 class Refused(Exception):
-    """The file is malformed, ambiguous or doesn't add up."""
+    """The file is malformed or ambiguous, doesn't add up, or has names that look alike."""
 
 
 def is_word(text):
@@ -143,6 +143,19 @@ def name_key(name):
     return re.sub(r"([.'-]) ", r"\1", re.sub("[’\u02bc]", "'", folded))
 
 
+def likeness(key):
+    letters = re.sub("[\u0300-\u036f .'-]", "", unicodedata.normalize("NFD", key))
+    return letters.replace("œ", "oe").replace("æ", "ae")
+
+
+def refuse_lookalikes(holders):
+    sets = {}
+    for key, holder in holders.items():
+        sets.setdefault(likeness(key), []).append(holder.name)
+    if alike := [", ".join(names) for names in sets.values() if len(names) > 1]:
+        raise Refused("these names may be one person: " + "; ".join(alike))
+
+
 def shares(tree):
     """Returns a Holder for each person, in the order that the file first names them."""
     holders = {}
@@ -160,4 +173,5 @@ def shares(tree):
             had = holders.get(key, Holder(recipient, 0, 0))
             holders[key] = Holder(had.name, had.usufruct + usufruct, had.bare_ownership + bare)
 
+    refuse_lookalikes(holders)
     return list(holders.values())

@@ -1,6 +1,8 @@
 // These tests give generated files to the new reader and to the real Python code.
 import unicode
 import ./drafts { Draft }
+import ./lookalikes
+import ./parser
 import ./plans { Plan }
 
 test "a valid file is confirmed by the old reader and writer" (plan: Plan) {
@@ -43,8 +45,8 @@ test "the two readers treat every small damage alike" {
   }
 }
 
-// The claims take a name's key on trust, so it's compared with Python's here.
-test "the two readers agree on which spellings are one person" {
+// The claims take a name's key and its likeness on trust, so they're compared with Python's here.
+test "the two readers agree on which spellings are one person, and which look alike" {
   var names = List<Text>()
   for code in 0x41..0x2000 {
     if code is 0x530..=0x1dff { continue }  // This leaves Latin, Greek and Cyrillic.
@@ -53,9 +55,26 @@ test "the two readers agree on which spellings are one person" {
     }
   }
 
-  text = names.join("; ")
-  register = reader.read(text).register
-  expect register.holders.size < names.size and run(text, register).agrees()
+  // Both refusals list the same people in the same sets.
+  all = names.join("; ")
+  sets = lookalikes.sets(parser.parse(all)).map(people => people.map(who => who.name.text))
+  reason = "these names may be one person: {sets.map(set => set.join(", ")).join("; ")}"
+  expect Old.read(all) fails old.Refused(refusal) and refusal.reason == reason
+
+  // Each person's spellings are summed alike, in a file that has nobody else from their set.
+  var files = List<List<Text>>()
+  for _, alike in names.group_by(name => notation.likeness(Name(name).key)) {
+    for at, spellings in alike.group_by(name => Name(name).key).values() {
+      files.grow_to(at + 1, [])
+      files[at].extend(spellings)
+    }
+  }
+
+  for file in files {
+    text = file.join("; ")
+    register = reader.read(text).register
+    expect register.holders.size < file.size and run(text, register).agrees()
+  }
 }
 
 // The readers could share a mistake, so the tests below take their answers from Unicode.

@@ -1,5 +1,7 @@
-// Decides whether a file is refused. Every group has to give out exactly what it receives.
+// Decides whether a file is refused. Every group has to give out exactly what it receives, and no
+// two people's names may look alike.
 import ./fraction { Fraction }
+import ./lookalikes { Mention, has_lookalikes }
 import ./notation { Entry, Group, Recipient }
 import ./ratio { Ratio, is_above, plus, same, whole }
 
@@ -7,6 +9,7 @@ pub type Fault =
   | ambiguous(List<Int>)  // It has a remainder on each of these lines.
   | mixed                 // It has equal shares beside fractions or a remainder.
   | unbalanced(Fraction)  // This is what its stated fractions add up to.
+  | alike(List<Mention>)  // These people's names look alike, in whichever groups they are.
 
 pub data Problem { line: Int, fault: Fault }
 
@@ -21,6 +24,8 @@ pub Problem is Shown {
         + lines.map(line => "on line {line}").join(" and ")
       :mixed => "this group mixes equal shares with fractions or a remainder"
       :unbalanced(total) => "the fractions in this group add up to {total}, not 1"
+      :alike(people) => "these names may be one person: "
+        + people.map(person => "{person.name.text} (line {person.line})").join(", ")
     }
   }
 }
@@ -116,18 +121,30 @@ fn fault_of(group: Group) -> Fault? {
 }
 
 // Lists every faulty group, in the file's order, even one that's inside another.
-pub fn problems(recipient: Recipient) -> List<Problem> {
+fn group_problems(recipient: Recipient) -> List<Problem> {
   claim result.is_empty() == is_balanced_throughout(recipient)
   claim result.count(problem => problem.fault is :ambiguous(_)) == ambiguous_groups(recipient)
 
   match recipient {
     :holder(_, _) => []
-    :split(usufruct, bare) => problems(usufruct) + problems(bare)
+    :split(usufruct, bare) => group_problems(usufruct) + group_problems(bare)
     :group(group) => {
       var found = List<Problem>()
       if fault_of(group) is some(fault) { found.push(Problem { line: group.line, fault }) }
-      for entry in group.entries { found.append(problems(entry.recipient)) }
+      for entry in group.entries { found.append(group_problems(entry.recipient)) }
       found
     }
   }
+}
+
+pub spec fn is_acceptable(file: Recipient) -> Bool {
+  is_balanced_throughout(file) and not has_lookalikes(file)
+}
+
+pub fn problems(file: Recipient) -> List<Problem> {
+  claim result.is_empty() == is_acceptable(file)
+  claim result.count(problem => problem.fault is :ambiguous(_)) == ambiguous_groups(file)
+
+  group_problems(file)
+    + lookalikes.sets(file).map(people => Problem { line: people[0].line, fault: :alike(people) })
 }

@@ -1,4 +1,5 @@
-// The claims take a name's key on trust. These tests say which spellings are one person.
+// The claims take a name's key and its likeness on trust. These tests say which spellings are one
+// person, and which look alike.
 import unicode
 import ./drafts { Draft }
 import ./old { Old }
@@ -75,13 +76,42 @@ test "a name is one person however it's typed" (typings: List<(Piece, Style)>) {
   expect_holders(typings.map(((piece, _)) => piece), retyped, 1)
 }
 
-test "another word, accent or mark makes another person" (shared: List<Piece>, a: Piece, b: Piece) {
-  expect_holders(shared + [a], shared + [b], if a.is_same_person(b) { 1 } else { 2 })
+fn reasons(text: Str) -> List<Text> {
+  _ = reader.read(text) catch refusal { return refusal.reasons }
+  []
 }
 
-test "two words aren't the same as one" {
-  expect reader.read("Le Blanc; Leblanc").register.holders.size == 2
-  expect Old.read("Le Blanc; Leblanc").size == 2
+fn expect_alike(text: Str) {
+  expect reasons(text) is [reason] and reason.contains(": these names may be one person: ")
+  expect Old.read(text) fails old.Refused(refusal) and refusal.reason.contains("one person")
+}
+
+test "other letters make another person, and another accent or mark refuses the file" (
+  shared: List<Piece>,
+  a: Piece,
+  b: Piece,
+) {
+  if a.is_same_person(b) {
+    expect_holders(shared + [a], shared + [b], 1)
+  } else if a.word.letters == b.word.letters {
+    expect_alike("{typed_name(shared + [a])}; {typed_name(shared + [b])}")
+  } else {
+    expect_holders(shared + [a], shared + [b], 2)
+  }
+}
+
+test "names look alike despite spaces, marks and joined letters, even with no share" {
+  expect_alike(
+    each(
+      "Le Blanc; Leblanc",
+      "Lebœuf; LEBOEUF",
+      "Jean-Luc; Jean Luc",
+      "Marc; Marc.",
+      "Weiß; Weis S.",
+      "İpek; Ipek",
+      "1/1 Léa; 0/1 Lèa",
+    )
+  )
 }
 
 // Where a file first names somebody.
@@ -116,11 +146,6 @@ fn alike_sets(people: [Named]) -> List<List<Named>> {
   }
 
   sets
-}
-
-fn reasons(text: Str) -> List<Text> {
-  _ = reader.read(text) catch refusal { return refusal.reasons }
-  []
 }
 
 test "each set of names that look alike is a reason, after any faulty groups" (

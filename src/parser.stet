@@ -19,7 +19,9 @@ fn ends_comment(c: Char) -> Bool {
 // A few letters and accents are invisible, and would make one word look just like another.
 fn begins_word(c: Char) -> Bool { unicode.is_letter(c) and not unicode.is_default_ignorable(c) }
 
-fn is_accent(c: Char) -> Bool { is_combining_accent(c) and not unicode.is_default_ignorable(c) }
+fn is_accent(c: Char) -> Bool {
+  is_combining_accent(c) and not unicode.is_default_ignorable(c)
+}
 
 fn is_period_or_hyphen(c: Char) -> Bool { c is '.' | '-' }
 

@@ -9,7 +9,7 @@ pub table Person | spelling: Str       | shown: Str         | number: Size {
   lea_again      | "LE\u{301}A  D'ARC" | "LE\u{301}A D'ARC" | 0
   marc           | "Marc"              | "Marc"             | 1
   odile          | "Odile"             | "Odile"            | 2
-  other_lea      | "Lea d'Arc"         | "Lea d'Arc"        | 3
+  other_lea      | "Léah d'Arc"        | "Léah d'Arc"       | 3
 }
 
 // An entry takes its weight over its group's total weight. A huge one is far beyond a float.

@@ -1,5 +1,5 @@
 // The new reader, from a file's text to its shares.
-import ./faults { Problem, ambiguous_groups, is_balanced_throughout, says_ambiguous }
+import ./faults { Problem, ambiguous_groups, is_acceptable, is_balanced_throughout, says_ambiguous }
 import ./notation { Recipient, likeness }
 import ./parser
 import ./register { Register }
@@ -27,7 +27,7 @@ fn ambiguities(text: Str) -> List<Text> {
 pub fn read(text: Str) -> Reading {
   claim if parser.parse(text) fails { fails }
   claim if parser.parse(text) returns file {
-    if is_balanced_throughout(file) { succeeds and result.file == file } else { fails }
+    if is_acceptable(file) { succeeds and result.file == file } else { fails }
   }
 
   // A refusal gives a reason, and each group with two remainders has one that says "ambiguous".

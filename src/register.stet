@@ -118,6 +118,9 @@ pub fn Register.credit(edit self, name: Name, right: Right, branch: Branch) {
 
   claim same(@given_out(right), plus((old self).given_out(right), branch.chain.share.value()))
   claim @given_out(right.other()) == (old self).given_out(right.other())
+  claim every key: Text {
+    @holders.has(key) == ((old self).holders.has(key) or key == name.key)
+  }
 
   spec before = @holders.values()
   edit holder = @holders.get_or_insert(name.key, Holder {

@@ -1,8 +1,9 @@
 // Works out each person's shares from a parsed file.
 part proofs/shares
 
-import ./faults { Problem, is_balanced, is_balanced_throughout, stated_sum }
+import ./faults { Problem, is_acceptable, is_balanced, is_balanced_throughout, stated_sum }
 import ./fraction { Fraction }
+import ./lookalikes { names }
 import ./notation { Entry, Group, Recipient, Right }
 import ./ratio { Ratio, minus, plus, same, times, whole }
 import ./register { Branch, Chain, Register, Step }
@@ -91,6 +92,10 @@ spec fn changed_only(before: Register, after: Register, right: Right) -> Bool {
 fn distribute(edit register: Register, recipient: Recipient, right: Right, take chain: Chain) {
   proved require is_balanced_throughout(recipient)
   claim changed_only(old register, register, right)
+  claim every key, _ in register.holders {
+    (old register).holders.has(key) or names(recipient, key)
+  }
+
   claim register.given_out(right.other()) == (old register).given_out(right.other())
   claim same(register.given_out(right), plus((old register).given_out(right), chain.share.value()))
   claim every key: Text {
@@ -167,9 +172,13 @@ pub spec fn resolves_to(file: Recipient, register: Register) -> Bool {
 }
 
 pub fn resolve(file: Recipient) -> Register {
-  claim fails == not is_balanced_throughout(file)
+  claim fails == not is_acceptable(file)
   claim if fails Refusal(refusal) { refusal.problems == faults.problems(file) }
   claim if succeeds { resolves_to(file, result) }
+  claim if succeeds {
+    every key, _ in result.holders { names(file, key) }
+  }
+
   claim never panics except [fraction.divide_exactly, "deep recursion"]
 
   problems = faults.problems(file)

@@ -23,7 +23,11 @@ class Reader(unittest.TestCase):
         self.assertEqual(read("1/2 A; reste {US A; NP (B; C)}"), ["A 1 1/2", "B 0 1/4", "C 0 1/4"])
 
     def test_one_person_in_several_spellings(self):
-        self.assertEqual(read("Léa d’Arc; LE\u0301A  D'ARC; Lea d'Arc"), ["Léa d’Arc 2/3 2/3", "Lea d'Arc 1/3 1/3"])
+        self.assertEqual(read("Léa d’Arc; LE\u0301A  D'ARC; Léah d'Arc"), ["Léa d’Arc 2/3 2/3", "Léah d'Arc 1/3 1/3"])
+
+    def test_names_that_look_alike_are_refused(self):
+        with self.assertRaisesRegex(Refused, "one person: Léa d’Arc, Lea d'Arc$"):
+            read("Léa d’Arc; LE\u0301A  D'ARC; Lea d'Arc")
 
     def test_marks_end_a_keyword_only_at_the_start_of_a_word(self):
         self.assertEqual(read("Reste.-. {US. A; NP.B}"), ["A 1 0", "B 0 1"])
@@ -43,7 +47,7 @@ class Reader(unittest.TestCase):
         self.assertEqual(read("\ufeff# reste\r\nA\u00a0; # C;\rB"), ["A 1/2 1/2", "B 1/2 1/2"])
 
     def test_two_remainders_are_ambiguous(self):
-        for text in ["reste A; reste B", "1/1 A; reste B; Reste B", "{US A; NP (B; reste C; reste D)}"]:
+        for text in ["reste A; reste B", "1/1 A; reste B; Reste B", "reste- A; reste à A.", "{US A; NP (B; reste C; reste D)}"]:
             with self.subTest(text), self.assertRaisesRegex(Refused, "ambiguous"):
                 read(text)
 
