@@ -18,6 +18,7 @@ Holder = namedtuple("Holder", "name usufruct bare_ownership")
 Token = namedtuple("Token", "kind value line")
 
 INVISIBLE = "\u034f\u115f\u1160\u3164\uffa0"  # Unicode counts these as accents or letters.
+PREPOSITION = re.compile("[àÀ]|[aA][\u0300\u0340]")  # Unicode has two codes for a grave accent.
 IN_WORD = r"[^ \t\u00a0\u202f\r\n#(){};]"
 TOKEN = re.compile(
     r"(?P<blank>[ \t\u00a0\u202f]+)"
@@ -46,7 +47,7 @@ def tokenize(text):
         if kind == "blank":
             continue
 
-        if kind == "word" and not in_name and unicodedata.normalize("NFC", value) in ("à", "À"):
+        if kind == "word" and not in_name and PREPOSITION.fullmatch(value):
             kind, value = "keyword", "à"
 
         is_name = kind == "word"
