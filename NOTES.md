@@ -13,6 +13,10 @@ None.
 6. None of my files is ever overwritten.
 7. Writing `à` before a recipient never changes anybody's share.
 8. No report ever lists two holders whose names look alike.
+9. The euros add up to exactly the price, and everybody's amount is less than a cent from their exact
+   part of it.
+10. A holder's full ownership plus usufruct only is their usufruct in the first table, and likewise
+    for bare ownership.
 
 ## Other rules
 - A name is one or more words on one line. A word begins with a letter, and may also have accents,
@@ -47,3 +51,11 @@ None.
 - If the report can't be printed in full, as after `| head`, nothing is saved, and the exit code is 2.
 - A name with a letter that's too new for the Python in use is read, but the old reader refuses it,
   so the exit code is 3.
+- A price has at least one digit before its decimals, and no sign, spaces or thousands separators. It
+  may be 0. Of two `--price` options, the last counts.
+- An age is digits alone. The name before it may have spaces around it, but no `à`.
+- Two ages for one person are an error even if they're equal, or aren't needed.
+- A malformed price or age, or `--age` without `--price`, exits with 2 before the file is read, like
+  any wrong command line. Whose ages they are is only looked at once the file is accepted.
+- All the mistakes in whose ages are given are listed at once: the unknown and repeated names in the
+  order typed, and then everybody who lacks an age, in the table's order.
