@@ -55,7 +55,7 @@ pub spec fn is_balanced(group: Group) -> Bool {
 pub spec fn is_balanced_throughout(recipient: Recipient) -> Bool {
   match recipient {
     :holder(_, _) => true
-    :split(usufruct, bare) => is_balanced_throughout(usufruct) and is_balanced_throughout(bare)
+    :split(usufruct, bare, _) => is_balanced_throughout(usufruct) and is_balanced_throughout(bare)
     :group(group) => is_balanced(group)
       and every entry in group.entries { is_balanced_throughout(entry.recipient) }
   }
@@ -65,7 +65,7 @@ pub spec fn is_balanced_throughout(recipient: Recipient) -> Bool {
 pub spec fn ambiguous_groups(recipient: Recipient) -> Int {
   match recipient {
     :holder(_, _) => 0
-    :split(usufruct, bare) => ambiguous_groups(usufruct) + ambiguous_groups(bare)
+    :split(usufruct, bare, _) => ambiguous_groups(usufruct) + ambiguous_groups(bare)
     :group(group) => (if remainder_count(group) >= 2 { 1 } else { 0 })
       + group.entries.sum(entry => ambiguous_groups(entry.recipient))
   }
@@ -127,7 +127,7 @@ fn group_problems(recipient: Recipient) -> List<Problem> {
 
   match recipient {
     :holder(_, _) => []
-    :split(usufruct, bare) => group_problems(usufruct) + group_problems(bare)
+    :split(usufruct, bare, _) => group_problems(usufruct) + group_problems(bare)
     :group(group) => {
       var found = List<Problem>()
       if fault_of(group) is some(fault) { found.push(Problem { line: group.line, fault }) }

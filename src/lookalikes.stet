@@ -7,7 +7,7 @@ pub data Mention { name: Name, line: Int }
 pub spec fn names(recipient: Recipient, key: Text) -> Bool {
   match recipient {
     :holder(name, _) => name.key == key
-    :split(usufruct, bare) => names(usufruct, key) or names(bare, key)
+    :split(usufruct, bare, _) => names(usufruct, key) or names(bare, key)
     :group(group) => any entry in group.entries { names(entry.recipient, key) }
   }
 }
@@ -27,7 +27,7 @@ fn add_people(edit people: Map<Text, Mention>, recipient: Recipient) {
 
   match recipient {
     :holder(name, line) => if not people.has(name.key) { people[name.key] = Mention { name, line } }
-    :split(usufruct, bare) => {
+    :split(usufruct, bare, _) => {
       add_people(edit people, usufruct)
       add_people(edit people, bare)
     }

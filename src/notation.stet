@@ -36,7 +36,7 @@ pub type Portion = stated(Fraction) | remainder(line: Int) | equal
 pub type Recipient =
   | holder(name: Name, line: Int)
   | group(Group)
-  | split(usufruct: Recipient, bare_ownership: Recipient)
+  | split(usufruct: Recipient, bare_ownership: Recipient, line: Int)
 
 pub data Entry { portion: Portion, recipient: Recipient }
 

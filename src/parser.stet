@@ -123,14 +123,14 @@ fn Parser.group(edit self, start: Size, is_in_split: Bool) -> Recipient {
   :group(Group { line: @lines.line_at(start), entries })
 }
 
-fn Parser.split(edit self) -> Recipient {
+fn Parser.split(edit self, start: Size) -> Recipient {
   if not @eat_keyword("us") { fail @expected("US") }
   usufruct = @recipient(true)
   if not @eat_mark(";") { fail @expected("';'") }
   if not @eat_keyword("np") { fail @expected("NP") }
   bare_ownership = @recipient(true)
   if not @eat_mark("}") { fail @expected("'}'") }
-  :split(usufruct, bare_ownership)
+  :split(usufruct, bare_ownership, @lines.line_at(start))
 }
 
 fn Parser.recipient(edit self, is_in_split: Bool) -> Recipient {
@@ -150,7 +150,7 @@ fn Parser.recipient(edit self, is_in_split: Bool) -> Recipient {
     fail @input.error_at(start, "only full ownership can be split into US and NP")
   }
 
-  @split()
+  @split(start)
 }
 
 pub fn parse(text: Str) -> Recipient {

@@ -2,7 +2,7 @@
 fn outline(recipient: Recipient) -> Text {
   match recipient {
     :holder(name, line) => "{name.text}@{line}"
-    :split(usufruct, bare_ownership) => "<{outline(usufruct)} | {outline(bare_ownership)}>"
+    :split(usufruct, bare_ownership, _) => "<{outline(usufruct)} | {outline(bare_ownership)}>"
     :group(group) => "[{group.entries.map(outline_entry).join(", ")}]"
   }
 }
@@ -28,6 +28,11 @@ expect read("1/2 Restem; Usa") == "[1/2 Restem@1, = Usa@1]"
 expect read("Jean-Éloi \t d’Arc\u{a0}; Mme. Œil") == "[= Jean-Éloi d’Arc@1, = Mme. Œil@1]"
 expect read("\u{feff}# reste X;\r\nA; # B;\rC # D") == "[= A@2, = C@2]"
 expect read("1/36893488147419103232 A") == "[1/36893488147419103232 A@1]"
+
+test "a split is on the line of its opening brace" {
+  expect parse("reste\nà\n\{\nUS A;\nNP B}") is :group(file)
+    and file.entries[0].recipient is :split(_, _, 3)
+}
 
 test "periods and hyphens end a keyword only at the start of a word" {
   expect read(`Reste.-. {US. Odile; NP.Marc}`) == "[rest@1 <Odile@1 | Marc@1>]"

@@ -45,7 +45,7 @@ fn add_remainders(edit out: Text, recipient: Recipient) {
 
   match recipient {
     :holder(_, _) => {}
-    :split(usufruct, bare) => {
+    :split(usufruct, bare, _) => {
       add_remainders(edit out, usufruct)
       add_remainders(edit out, bare)
     }

@@ -14,7 +14,7 @@ pub data Refusal { problems: List<Problem> }
 spec fn due(recipient: Recipient, key: Text, right: Right) -> Ratio {
   match recipient {
     :holder(name, _) => whole(if name.key == key { 1 } else { 0 })
-    :split(usufruct, bare) => if right is :usufruct {
+    :split(usufruct, bare, _) => if right is :usufruct {
       due(usufruct, key, right)
     } else {
       due(bare, key, right)
@@ -111,7 +111,7 @@ fn distribute(edit register: Register, recipient: Recipient, right: Right, take 
   spec share = chain.share.value()
   match recipient {
     :holder(name, line) => register.credit(name, right, Branch { line, chain })
-    :split(usufruct, bare) => match right {
+    :split(usufruct, bare, _) => match right {
       :usufruct => distribute(edit register, usufruct, right, chain)
       :bare_ownership => distribute(edit register, bare, right, chain)
     }
