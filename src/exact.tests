@@ -26,6 +26,15 @@ pub fn Exact.plus(self, other: Exact) -> Exact {
   Exact { top, bottom: @bottom.mul(other.bottom) }
 }
 
+pub fn Exact.minus(self, other: Exact) -> Exact {
+  top = @top.mul(other.bottom).checked_sub(other.top.mul(@bottom)) else panic("it's negative")
+  Exact { top, bottom: @bottom.mul(other.bottom) }
+}
+
+pub fn Exact.is_above(self, other: Exact) -> Bool {
+  @top.mul(other.bottom).compare(other.top.mul(@bottom)) > 0
+}
+
 pub fn sum(terms: [Exact]) -> Exact {
   var total = Exact.whole(0)
   for term in terms { total = total.plus(term) }

@@ -49,6 +49,12 @@ pub fn Fraction.one_in(count: Int) -> Fraction {
   Fraction { numerator: Nat.from_u64(1), denominator: Nat.from_u64(u64(count)) }
 }
 
+pub fn Fraction.is_zero(self) -> Bool {
+  claim result == same(@value(), whole(0))
+
+  @numerator.is_zero()
+}
+
 pub fn Fraction.is_one(self) -> Bool {
   claim result == same(@value(), whole(1))
 
@@ -61,10 +67,29 @@ pub fn Fraction.is_above_one(self) -> Bool {
   @numerator.compare(@denominator) > 0
 }
 
+pub fn Fraction.is_above(self, other: Fraction) -> Bool {
+  claim result == is_above(@value(), other.value())
+
+  @numerator.mul(other.denominator).compare(other.numerator.mul(@denominator)) > 0
+}
+
+pub fn Fraction.min(self, other: Fraction) -> Fraction {
+  if @is_above(other) { other } else { self }
+}
+
 pub fn Fraction.add(self, other: Fraction) -> Fraction {
   claim same(result.value(), plus(@value(), other.value()))
 
   numerator = @numerator.mul(other.denominator).add(other.numerator.mul(@denominator))
+  Fraction(numerator, @denominator.mul(other.denominator))
+}
+
+// Returns none if the difference would be negative.
+pub fn Fraction.sub(self, other: Fraction) -> Fraction? {
+  claim (result is none) == is_above(other.value(), @value())
+  claim if result is some(rest) { same(rest.value(), minus(@value(), other.value())) }
+
+  numerator = try @numerator.mul(other.denominator).checked_sub(other.numerator.mul(@denominator))
   Fraction(numerator, @denominator.mul(other.denominator))
 }
 

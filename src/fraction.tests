@@ -5,6 +5,8 @@ fn over(numerator: u64, denominator: u64) -> Fraction {
 
 expect "{over(6, 8)} {over(0, 5)} {over(7, 7)} {over(4, 2)}" == "3/4 0 1 2"
 expect over(1, 6).add(over(1, 3)) == over(1, 2)
+expect over(1, 2).sub(over(1, 6)) == over(1, 3)
+expect over(1, 6).sub(over(1, 2)) is none
 expect over(2, 3).mul(over(3, 4)) == over(1, 2)
 expect over(5, 12).rest() == over(7, 12)
 expect Fraction.one().rest() == Fraction.zero()

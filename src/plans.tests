@@ -157,6 +157,29 @@ pub fn remainders(plan: Plan, first_line: Int = 1) -> List<Remainder> {
   found
 }
 
+// A person outside braces, or a whole split, with the share that reaches it.
+pub data Leaf { line: Int, share: Exact, plan: Plan }
+
+pub fn leaves(plan: Plan, first_line: Int = 1) -> List<Leaf> {
+  parts: List<Part> = match plan {
+    :person(_) | :split(_, _) => return [Leaf { line: first_line, share: Exact.whole(1), plan }]
+    :equal(_, _) => members(plan).map(member => Part { weight: :small(1), plan: member })
+    :stated(first, others) => [first] + others
+    :remainder(before, taker, after) => before + [taker] + after
+  }
+
+  var found = List<Leaf>(), line = first_line
+  for at, fraction in fractions(parts) {
+    for leaf in leaves(parts[at].plan, line) {
+      found.push(Leaf { ..leaf, share: leaf.share.times(fraction) })
+    }
+
+    line += line_count(parts[at].plan)
+  }
+
+  found
+}
+
 fn line_count(plan: Plan) -> Int { mentions(plan, :usufruct).size }
 
 fn members(plan: Plan) -> List<Plan> {

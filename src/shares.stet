@@ -189,3 +189,36 @@ pub fn resolve(file: Recipient) -> Register {
   distribute(edit register, file, :bare_ownership, Chain())
   register
 }
+
+// A split, or one share that's given outside braces, with what its own holders have of the
+// property.
+pub data Lot { line: Int, register: Register }
+
+fn Lot.new(line: Int, recipient: Recipient, chain: Chain) -> Lot {
+  proved require is_balanced_throughout(recipient)
+
+  var register = Register()
+  distribute(edit register, recipient, :usufruct, chain)
+  distribute(edit register, recipient, :bare_ownership, chain)
+  Lot { line, register }
+}
+
+fn add_lots(edit found: List<Lot>, recipient: Recipient, chain: Chain) {
+  proved require is_balanced_throughout(recipient)
+
+  match recipient {
+    :holder(_, line) | :split(_, _, line) => found.push(Lot(line, recipient, chain))
+    :group(group) => for entry in group.entries {
+      add_lots(edit found, entry.recipient, chain_to(chain, group, entry))
+    }
+  }
+}
+
+// Cuts the property into lots, in the file's order.
+pub fn lots(file: Recipient) -> List<Lot> {
+  proved require is_balanced_throughout(file)
+
+  var found = List<Lot>()
+  add_lots(edit found, file, Chain())
+  found
+}

@@ -1,0 +1,30 @@
+import ./plans { Plan }
+import ./reader
+import ./sales
+
+fn cells(stake: Stake) -> Text { "{stake.full} {stake.usufruct_only} {stake.bare_only}" }
+
+fn totals(text: Str) -> List<Text> { Ownership(reader.read(text)).stakes.map(cells) }
+
+expect totals(`1/3 A; reste {US A; NP (B; C)}`) == ["1/3 2/3 0", "0 0 1/3", "0 0 1/3"]
+
+test "somebody on both sides of a split owns the smaller share in full" {
+  expect totals(`{US (A; B); NP (1/4 A; reste B)}`) == ["1/4 1/4 0", "1/2 0 1/4"]
+  expect totals(`{US (Léa; B); NP (1/4 LÉA; 1/4 léa; reste B)}`) == ["1/2 0 0", "1/2 0 0"]
+}
+
+test "shares in different splits never merge, even on one line" {
+  expect totals(`{US A; NP B}; {US B; NP A}`) == ["0 1/2 1/2", "0 1/2 1/2"]
+}
+
+test "a split is left out if nobody has usufruct only there" {
+  text = "1/2 \{US A; NP A};\n0/1 \{US A; NP B};\n1/4 \{US B; NP A};\nreste B"
+  expect Ownership(reader.read(text)).splits.map(split => split.line) == [3]
+}
+
+test "each holder's three shares are the model's" (plan: Plan) {
+  expect totals(plans.file_text(plan)) == plans.holders(plan).map(who => {
+    total = sales.total_held(plan, who)
+    "{total.full} {total.usufruct_only} {total.bare_only}"
+  })
+}
