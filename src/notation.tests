@@ -3,6 +3,7 @@
 import unicode
 import ./drafts { Draft }
 import ./old { Old }
+import ./parser
 import ./reader
 
 // Words with the same letters look alike.
@@ -74,6 +75,12 @@ fn expect_holders(first: [Piece], second: [Piece], count: Int) {
 test "a name is one person however it's typed" (typings: List<(Piece, Style)>) {
   retyped = typings.map(((piece, style)) => Piece { ..piece, style })
   expect_holders(typings.map(((piece, _)) => piece), retyped, 1)
+}
+
+test "a name that's typed outside the file is the same person" (typings: List<(Piece, Style)>) {
+  holders = reader.read(typed_name(typings.map(((piece, _)) => piece))).register.holders
+  retyped = typings.map(((piece, style)) => Piece { ..piece, style })
+  expect holders.has(parser.typed_name(typed_name(retyped)).key)
 }
 
 fn reasons(text: Str) -> List<Text> {

@@ -163,6 +163,16 @@ pub fn parse(text: Str) -> Recipient {
   file
 }
 
+// A name that's typed outside a file may have the same blanks between its words as one inside.
+pub fn typed_name(text: Str) -> Name {
+  var spaced = ""
+  for c in text.chars {
+    spaced.push_char(if is_blank(c) { ' ' } else { c })
+  }
+
+  Name(spaced.split(' ').filter(word => not word.is_empty()).join(" "))
+}
+
 // What can be told of a group in a file that doesn't parse.
 pub data SkimmedGroup { line: Int, remainder_lines: List<Int> = [] }
 
