@@ -31,6 +31,12 @@ pub fn Exact.minus(self, other: Exact) -> Exact {
   Exact { top, bottom: @bottom.mul(other.bottom) }
 }
 
+pub fn Exact.over(self, other: Exact) -> Exact {
+  Exact { top: @top.mul(other.bottom), bottom: @bottom.mul(other.top) }
+}
+
+pub fn Exact.is_zero(self) -> Bool { @top.is_zero() }
+
 pub fn Exact.is_above(self, other: Exact) -> Bool {
   @top.mul(other.bottom).compare(other.top.mul(@bottom)) > 0
 }

@@ -99,6 +99,21 @@ pub fn Fraction.mul(self, other: Fraction) -> Fraction {
   Fraction(@numerator.mul(other.numerator), @denominator.mul(other.denominator))
 }
 
+// Returns none if the divisor is zero.
+pub fn Fraction.div(self, divisor: Fraction) -> Fraction? {
+  claim (result is none) == same(divisor.value(), whole(0))
+  claim if result is some(quotient) { same(times(quotient.value(), divisor.value()), @value()) }
+
+  if divisor.is_zero() { return none }
+  Fraction(@numerator.mul(divisor.denominator), @denominator.mul(divisor.numerator))
+}
+
+pub fn sum<T>(items: [T], term: fn(T) -> Fraction) -> Fraction {
+  var total = Fraction.zero()
+  for item in items { total = total.add(term(item)) }
+  total
+}
+
 // Returns one minus this fraction, or none if that would be negative.
 pub fn Fraction.rest(self) -> Fraction? {
   claim (result is none) == is_above(@value(), whole(1))

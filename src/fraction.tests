@@ -8,6 +8,8 @@ expect over(1, 6).add(over(1, 3)) == over(1, 2)
 expect over(1, 2).sub(over(1, 6)) == over(1, 3)
 expect over(1, 6).sub(over(1, 2)) is none
 expect over(2, 3).mul(over(3, 4)) == over(1, 2)
+expect over(1, 2).div(over(3, 4)) == over(2, 3)
+expect over(1, 2).div(Fraction.zero()) is none
 expect over(5, 12).rest() == over(7, 12)
 expect Fraction.one().rest() == Fraction.zero()
 expect over(13, 12).rest() is none

@@ -30,3 +30,38 @@ pub fn total_held(plan: Plan, who: Person) -> Held {
     bare_only: exact.sum(inside.map(held => held.bare_only)),
   }
 }
+
+// Each person's age, by their number.
+pub type Ages = [Age; 4]
+pub type Age = Int where 0 <= it <= 130
+
+pub fn percent(age: Age) -> Int {
+  90 - 10 * [21, 31, 41, 51, 61, 71, 81, 91].count(n => age >= n)
+}
+
+// One spelling of each person.
+const people: List<Person> = [:lea, :marc, :odile, :other_lea]
+
+fn usufruct_value(split: plans.Leaf, who: Person, ages: Ages) -> Exact {
+  held_in(split, who).usufruct_only.times(Exact.parse("{percent(ages[who.number])}/100"))
+}
+
+fn all_bare_only(split: plans.Leaf) -> Exact {
+  exact.sum(people.map(who => held_in(split, who).bare_only))
+}
+
+fn left(split: plans.Leaf, ages: Ages) -> Exact {
+  all_bare_only(split).minus(exact.sum(people.map(who => usufruct_value(split, who, ages))))
+}
+
+fn value_in(split: plans.Leaf, who: Person, ages: Ages) -> Exact {
+  bare_only = held_in(split, who).bare_only
+  if bare_only.is_zero() { return usufruct_value(split, who, ages) }
+  left(split, ages).times(bare_only).over(all_bare_only(split))
+}
+
+fn values(plan: Plan, who: Person, ages: Ages) -> List<Exact> {
+  [total_held(plan, who).full] + splits(plan).map(split => value_in(split, who, ages))
+}
+
+pub fn part(plan: Plan, who: Person, ages: Ages) -> Exact { exact.sum(values(plan, who, ages)) }
