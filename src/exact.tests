@@ -35,6 +35,13 @@ pub fn Exact.over(self, other: Exact) -> Exact {
   Exact { top: @top.mul(other.bottom), bottom: @bottom.mul(other.top) }
 }
 
+pub fn Exact.floor(self) -> Exact {
+  Exact {
+    top: @top.div_rem(@bottom)?.quotient else panic("the bottom is zero"),
+    bottom: Nat.from_u64(1),
+  }
+}
+
 pub fn Exact.is_zero(self) -> Bool { @top.is_zero() }
 
 pub fn Exact.is_above(self, other: Exact) -> Bool {

@@ -1,4 +1,5 @@
 // A slow, exact model of a sale, written from the ticket's words.
+import big { Nat }
 import ./exact { Exact }
 import ./plans { Person, Plan }
 
@@ -65,3 +66,23 @@ fn values(plan: Plan, who: Person, ages: Ages) -> List<Exact> {
 }
 
 pub fn part(plan: Plan, who: Person, ages: Ages) -> Exact { exact.sum(values(plan, who, ages)) }
+
+pub fn euros(cents: Nat) -> Text {
+  division = cents.div_rem(Nat.from_u64(100)) else panic("100 isn't 0")
+  "{division.quotient}.{"{division.remainder}".pad_start(2, '0')}"
+}
+
+// Each part's euros, and whether they were rounded up. The model ranks people, and doesn't sort
+// them.
+pub fn payments(cents: Nat, parts: [Exact]) -> List<(Text, Bool)> {
+  price = Exact { top: cents, bottom: Nat.from_u64(1) }
+  floors = parts.map(share => share.times(price).floor())
+  losses = List.filled_by(parts.size, at => parts[at].times(price).minus(floors[at]))
+  leftover = price.minus(exact.sum(floors))
+  List.filled_by(parts.size, at => {
+    ahead = losses[..at].count(loss => not losses[at].is_above(loss))
+      + losses[at..].count(loss => loss.is_above(losses[at]))
+    is_up = leftover.is_above(Exact.whole(u64(ahead)))
+    (euros(floors[at].top.add(Nat.from_u64(if is_up { 1 } else { 0 }))), is_up)
+  })
+}
