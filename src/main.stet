@@ -1,10 +1,13 @@
 import cli
 import io
+import ./ages { Age }
 import ./crosscheck { is_confirmed }
+import ./euros { Euros }
 import ./faults { says_ambiguous }
 import ./parser
-import ./reader
+import ./reader { Reading }
 import ./report
+import ./sale { Sale }
 
 // Its only way to write never replaces a file.
 claim never uses files except [files.read, io.save_new]
@@ -14,14 +17,19 @@ claim never uses files except [files.read, io.save_new]
 data Options {
   file: cli.File,
   rewrite: cli.File?,  // save the rewritten file under this new name, if everything agrees
-}
+  price: Euros?,       // divide this sale price among the holders
+  ages: List<Age>,     // a holder's age, which --price needs for everybody with usufruct only
+} where price is not none or ages.is_empty(), "--age needs --price"
 
-Options is cli.Cli { file as "FILE", rewrite as "--rewrite OUT" }
+Options is cli.Cli {
+  file as "FILE", rewrite as "--rewrite OUT", price as "--price EUROS", ages as "--age NAME=YEARS"
+}
 
 table Outcome | exit_code: u8 {
   agreed      | 0
   refused     | 1
   file_error  | 2
+  wrong_ages  | 2
   unconfirmed | 3
 }
 
@@ -40,8 +48,13 @@ fn print_reasons(reasons: [Text]) {
   for reason in reasons { io.print_error("shares: refused: {reason}") }
 }
 
+// The sections that a price adds to the report.
+fn sale_sections(reading: Reading, price: Euros?, given: [Age]) -> Text {
+  if price is some(amount) { "\n" + report.sale_text(Sale(reading, amount, given)) } else { "" }
+}
+
 // Tells the user what a file's text comes to, and saves its rewrite if they asked for that.
-fn answer(text: Str, rewrite: cli.File?) -> Outcome {
+fn answer(text: Str, rewrite: cli.File?, price: Euros?, given_ages: [Age]) -> Outcome {
   // A file is refused exactly when the reader refuses it, and then no shares are printed.
   claim (succeeds and result is :refused) == not reader.read(text) returned _
   claim before io.write_stdout(_) { reader.read(text) returned _ }
@@ -55,13 +68,20 @@ fn answer(text: Str, rewrite: cli.File?) -> Outcome {
     }
   }
 
-  claim if succeeds and result is not :refused {
+  claim if succeeds and result is :agreed | :unconfirmed {
     any reader.read(given) returned reading {
       given == text and any crosscheck.run(_, _) returned comparison {
-        io.printed() == report.shares_text(reading) + "\n" + report.comparison_text(comparison)
+        sale_sections(reading, price, given_ages) returns sections
+          and io.printed()
+            == report.shares_text(reading) + sections + "\n" + report.comparison_text(comparison)
           and (result is :agreed) == is_confirmed(comparison)
       }
     }
+  }
+
+  // Ages are only wrong if there's a price, and then nothing is printed or saved.
+  claim if succeeds and result is :wrong_ages {
+    price is not none and io.printed() == "" and io.save_new never called
   }
 
   // Only the rewritten text that was compared is saved, and only if everything agrees.
@@ -83,9 +103,14 @@ fn answer(text: Str, rewrite: cli.File?) -> Outcome {
     return :refused
   }
 
+  sections = sale_sections(reading, price, given_ages) catch wrong {
+    for reason in wrong.reasons { io.print_error("shares: {reason}") }
+    return :wrong_ages
+  }
+
   comparison = crosscheck.run(text, reading.register)
   io.write_stdout(report.shares_text(reading))
-  io.write_stdout("\n" + report.comparison_text(comparison))
+  io.write_stdout(sections + "\n" + report.comparison_text(comparison))
   if not comparison.agrees() {
     if rewrite is some(out) { io.print_error("shares: {out} wasn't saved") }
     return :unconfirmed
@@ -100,10 +125,14 @@ fn answer(text: Str, rewrite: cli.File?) -> Outcome {
 
 fn main() -> u8 {
   // The answer is about the files that the command line names, and it decides the exit code.
-  claim before answer(text, rewrite) {
+  claim before answer(text, rewrite, price, given_ages) {
     any cli.read<Options>(_, _, _, _, _) returned options {
       any io.read_text(path, _) returned contents {
-        path == options.file.path() and contents == text and identical(rewrite, options.rewrite)
+        path == options.file.path()
+          and contents == text
+          and identical(rewrite, options.rewrite)
+          and price == options.price
+          and given_ages == options.ages
       }
     }
   }
@@ -117,7 +146,12 @@ fn main() -> u8 {
   claim never uses Stdout except [answer, cli.read, cli.report]
 
   options = cli.read<Options>("shares") catch e { return cli.report(e) }
-  outcome = answer(io.read_text(options.file.path()), options.rewrite) catch e {
+  outcome = answer(
+    io.read_text(options.file.path()),
+    options.rewrite,
+    options.price,
+    options.ages,
+  ) catch e {
     return io.report(Outcome.file_error.exit_code, "shares: {e}")
   }
 

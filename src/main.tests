@@ -493,3 +493,123 @@ test "names that look alike don't hide two remainders" with scenarios {
 test "a file that doesn't parse isn't searched for names that look alike" with scenarios {
   expect_refused("Léa; Lea;", [`line 1, column 10: expected a name, '(' or '{'`])
 }
+
+const huge_report = """
+  Holder  Usufruct  Bare ownership
+  Marc    1/3       1/3
+  Léa     1/3       1/3
+  Hugo    1/3       1/3
+  Odile   0         0
+
+  Usufruct
+    Marc
+      line 1: 1/2 × 1/3 (equal) = 1/6
+      line 2: 1/2 × 1/3 (equal) = 1/6
+      sum: 1/6 + 1/6 = 1/3
+    Léa
+      line 1: 1/2 × 1/3 (equal) = 1/6
+      line 2: 1/2 × 1/3 (equal) = 1/6
+      sum: 1/6 + 1/6 = 1/3
+    Hugo
+      line 1: 1/2 × 1/3 (equal) = 1/6
+      line 2: 1/2 × 1/3 (equal) = 1/6
+      sum: 1/6 + 1/6 = 1/3
+    Odile
+      line 3: 0
+    total: 1/3 + 1/3 + 1/3 + 0 = 1
+
+  Bare ownership
+    Marc
+      line 1: 1/2 × 1/3 (equal) = 1/6
+      line 2: 1/2 × 1/3 (equal) = 1/6
+      line 3: 0
+      sum: 1/6 + 1/6 + 0 = 1/3
+    Léa
+      line 1: 1/2 × 1/3 (equal) = 1/6
+      line 2: 1/2 × 1/3 (equal) = 1/6
+      sum: 1/6 + 1/6 = 1/3
+    Hugo
+      line 1: 1/2 × 1/3 (equal) = 1/6
+      line 2: 1/2 × 1/3 (equal) = 1/6
+      sum: 1/6 + 1/6 = 1/3
+    total: 1/3 + 1/3 + 1/3 = 1
+
+  Price: 100000000000000000000.01
+  Holder  Full ownership  Usufruct only  Bare only  Part  Euros
+  Marc    1/3             0              0          1/3   33333333333333333333.34
+  Léa     1/3             0              0          1/3   33333333333333333333.34
+  Hugo    1/3             0              0          1/3   33333333333333333333.33
+  Odile   0               0              0          0     0.00
+  Rounded up: Marc, Léa
+
+  Comparison
+    old reader: same shares
+    rewritten file: same shares
+
+  """
+
+test "a price of any size is divided, and needs no age if nobody has usufruct only" with scenarios {
+  text = "1/2 (Marc; Léa; Hugo);\n1/2 \{US (Hugo; Léa; Marc); NP (Marc; Léa; Hugo)};\n"
+    + "0/1 \{US Odile; NP Marc}\n"
+  with_file(text, () => {
+    expect run_command("in --price 100000000000000000000.01")
+      == CommandResult { stdout: huge_report }
+  })
+}
+
+// Runs the command with options that should stop it, and returns its complaint.
+fn complaint(options: Str) -> Text {
+  ran = run_command("in --rewrite out {options}")
+  expect ran.exit_code == 2 and ran.stdout == "" and read_file("out") is none
+  ran.stderr
+}
+
+test "everybody who lacks an age is named" with scenarios {
+  with_file("\{US (Odile; Léa; Paul);\n NP Marc}\n", () => {
+    expect complaint("--price 1000 --age Léa=60") == "shares: --age is needed for Odile, Paul\n"
+  })
+}
+
+test "an age for a stranger, or a second age, is reported as it was typed" with scenarios {
+  with_file("\{US Léa; NP Marc}\n", () => {
+    expect complaint("--price 1000 --age Léa=60 --age LEA=60")
+      == "shares: --age: \"LEA\" isn't in the file\n"
+    expect complaint("--price 1000 --age Léa=60 --age ' LÉA\u{a0}=60'")
+      == "shares: --age: two ages for one person: \"Léa=60\" and \" LÉA\u{a0}=60\"\n"
+  })
+}
+
+test "a malformed option is named, before the file is read" with scenarios {
+  with_file(each("Odile; Marc\n", "1/2 Odile"), () => {
+    for price in ["325.000", "''", "-5"] {
+      expect complaint("--price {price}").starts_with("shares: --price")
+    }
+
+    for options in ["--price 1 --age Odile=131", "--price 1 --age Odile", "--age Odile=74"] {
+      expect complaint(options).starts_with("shares: --age")
+    }
+  })
+}
+
+test "a refused file exits with 1, whoever has an age" with scenarios {
+  with_file("reste \{US Odile; NP Marc};\nreste Léa\n", () => {
+    ran = run_command("in --price 1000 {each("--age Paul=50", "--age Léa=1 --age Léa=2", "")}")
+    expect ran.exit_code == 1 and ran.stderr.contains("ambiguous") and ran == run_command("in")
+  })
+}
+
+test "a price doesn't change the rewritten file" with scenarios {
+  with_file(varenne, () => {
+    expect run_command("in --rewrite plain").exit_code == 0
+    expect run_command("in --rewrite priced --price 1000 --age Odile=74").exit_code == 0
+    expect read_file("priced") == read_file("plain")
+  })
+}
+
+test "the price is divided even if a comparison differs" with scenarios, Old = FakeOld {} {
+  with_file("B", () => {
+    ran = run_command("in --price 7")
+    expect ran.exit_code == 3 and ran.stdout.contains("\n\nPrice: 7.00\n")
+    expect ran.stdout.contains("1     7.00\n\nComparison\n  old reader: DIFFERS")
+  })
+}

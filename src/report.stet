@@ -5,6 +5,7 @@ import ./faults { is_balanced, is_balanced_throughout }
 import ./notation { Group, Recipient, Right }
 import ./reader { Reading }
 import ./register { Branch, Holder, Holding, Register, Step }
+import ./sale { Sale }
 import ./shares
 
 spec fn shows_shares(row: [Text], holder: Holder) -> Bool {
@@ -107,6 +108,38 @@ pub fn shares_text(reading: Reading) -> Text {
   if not remainders.is_empty() { sections.push("Remainders\n{remainders}") }
   for right in Right.all { sections.push(arithmetic(reading.register, right)) }
   sections.join("\n")
+}
+
+fn price_rows(sale: Sale) -> List<List<Text>> {
+  var rows: List<List<Text>> = [
+    ["Holder", "Full ownership", "Usufruct only", "Bare only", "Part", "Euros"],
+  ]
+
+  for at, stake in sale.stakes {
+    rows.push([
+      sale.names[at],
+      "{stake.full}",
+      "{stake.usufruct_only}",
+      "{stake.bare_only}",
+      "{sale.valuation.parts[at].total}",
+      "{sale.payments[at].amount}",
+    ])
+  }
+
+  rows
+}
+
+fn rounded_up_line(sale: Sale) -> Text {
+  var names = List<Text>()
+  for at, payment in sale.payments {
+    if payment.is_rounded_up { names.push(sale.names[at]) }
+  }
+
+  if names.is_empty() { "" } else { "Rounded up: {names.join(", ")}\n" }
+}
+
+pub fn sale_text(sale: Sale) -> Text {
+  "Price: {sale.price}\n" + unicode.format_table(price_rows(sale), []) + rounded_up_line(sale)
 }
 
 fn verdict_lines(subject: Str, verdict: Verdict) -> Text {
