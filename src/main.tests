@@ -494,6 +494,187 @@ test "a file that doesn't parse isn't searched for names that look alike" with s
   expect_refused("Léa; Lea;", [`line 1, column 10: expected a name, '(' or '{'`])
 }
 
+const third_report = """
+  Holder  Usufruct  Bare ownership
+  Odile   1         1/3
+  Marc    0         1/3
+  Léa     0         1/3
+
+  Remainders
+    line 2: 1 - 1/3 = 2/3
+
+  Usufruct
+    Odile
+      line 1: 1/3
+      line 2: 2/3 (remainder)
+      sum: 1/3 + 2/3 = 1
+    total: 1
+
+  Bare ownership
+    Odile
+      line 1: 1/3
+    Marc
+      line 2: 2/3 (remainder) × 1/2 (equal) = 1/3
+    Léa
+      line 2: 2/3 (remainder) × 1/2 (equal) = 1/3
+    total: 1/3 + 1/3 + 1/3 = 1
+
+  Price: 1000.00
+  Holder  Full ownership  Usufruct only  Bare only  Part  Euros
+  Odile   1/3             2/3            0          8/15  533.34
+  Marc    0               0              1/3        7/30  233.33
+  Léa     0               0              1/3        7/30  233.33
+  Rounded up: Odile
+
+  Valuation
+    split on line 2
+      Odile: 2/3 × 30% (age 74) = 1/5
+      left: 2/3 - 1/5 = 7/15
+      Marc: 1/2 × 7/15 = 7/30
+      Léa: 1/2 × 7/15 = 7/30
+    sum for Odile: 1/3 + 1/5 = 8/15
+
+  Comparison
+    old reader: same shares
+    rewritten file: same shares
+
+  """
+
+test "a price is divided, with the arithmetic" with scenarios {
+  with_file("1/3 Odile;\nreste \{US Odile; NP (Marc; Léa)}\n", () => {
+    expect run_command("in --price 1000 --age Odile=74") == CommandResult { stdout: third_report }
+  })
+}
+
+const crossed_report = """
+  Holder  Usufruct  Bare ownership
+  Odile   1/2       1/2
+  Marc    1/2       1/2
+
+  Usufruct
+    Odile
+      line 1: 1/2
+    Marc
+      line 2: 1/2
+    total: 1/2 + 1/2 = 1
+
+  Bare ownership
+    Odile
+      line 2: 1/2
+    Marc
+      line 1: 1/2
+    total: 1/2 + 1/2 = 1
+
+  Price: 325000.50
+  Holder  Full ownership  Usufruct only  Bare only  Part  Euros
+  Odile   0               1/2            1/2        1/10  32500.05
+  Marc    0               1/2            1/2        9/10  292500.45
+
+  Valuation
+    split on line 1
+      Odile: 1/2 × 10% (age 91) = 1/20
+      left: 1/2 - 1/20 = 9/20
+      Marc: 1 × 9/20 = 9/20
+    split on line 2
+      Marc: 1/2 × 90% (age 20) = 9/20
+      left: 1/2 - 9/20 = 1/20
+      Odile: 1 × 1/20 = 1/20
+    sum for Odile: 1/20 + 1/20 = 1/10
+    sum for Marc: 9/20 + 9/20 = 9/10
+
+  Comparison
+    old reader: same shares
+    rewritten file: same shares
+
+  """
+
+test "each split is valued by itself" with scenarios {
+  with_file("1/2 \{US Odile; NP Marc};\n1/2 \{US Marc; NP Odile}\n", () => {
+    expect run_command("in --price 325000,50 --age ODILE=91 --age marc=20")
+      == CommandResult { stdout: crossed_report }
+  })
+}
+
+const mixed = """
+  3/4 \{
+    US (Odile; Paul Roux; Inès);
+    NP (1/6 Odile; 1/2 Inès; reste Marc)
+  };
+  reste \{US à Paul Roux; NP Léa}
+
+  """
+
+const mixed_report = """
+  Holder     Usufruct  Bare ownership
+  Odile      1/4       1/8
+  Paul Roux  1/2       0
+  Inès       1/4       3/8
+  Marc       0         1/4
+  Léa        0         1/4
+
+  Remainders
+    line 5: 1 - 3/4 = 1/4
+    line 3: 1 - 1/6 - 1/2 = 1/3
+
+  Usufruct
+    Odile
+      line 2: 3/4 × 1/3 (equal) = 1/4
+    Paul Roux
+      line 2: 3/4 × 1/3 (equal) = 1/4
+      line 5: 1/4 (remainder)
+      sum: 1/4 + 1/4 = 1/2
+    Inès
+      line 2: 3/4 × 1/3 (equal) = 1/4
+    total: 1/4 + 1/2 + 1/4 = 1
+
+  Bare ownership
+    Odile
+      line 3: 3/4 × 1/6 = 1/8
+    Inès
+      line 3: 3/4 × 1/2 = 3/8
+    Marc
+      line 3: 3/4 × 1/3 (remainder) = 1/4
+    Léa
+      line 5: 1/4 (remainder)
+    total: 1/8 + 3/8 + 1/4 + 1/4 = 1
+
+  Price: 487650.25
+  Holder     Full ownership  Usufruct only  Bare only  Part    Euros
+  Odile      1/8             1/8            0          13/80   79243.16
+  Paul Roux  0               1/2            0          1/5     97530.05
+  Inès       1/4             0              1/8        79/240  160518.21
+  Marc       0               0              1/4        19/120  77211.29
+  Léa        0               0              1/4        3/20    73147.54
+  Rounded up: Inès, Marc, Léa
+
+  Valuation
+    split on line 1
+      Odile: 1/8 × 30% (age 71) = 3/80
+      Paul Roux: 1/4 × 40% (age 70) = 1/10
+      left: 3/8 - 3/80 - 1/10 = 19/80
+      Inès: 1/3 × 19/80 = 19/240
+      Marc: 2/3 × 19/80 = 19/120
+    split on line 5
+      Paul Roux: 1/4 × 40% (age 70) = 1/10
+      left: 1/4 - 1/10 = 3/20
+      Léa: 1 × 3/20 = 3/20
+    sum for Odile: 1/8 + 3/80 = 13/80
+    sum for Paul Roux: 1/10 + 1/10 = 1/5
+    sum for Inès: 1/4 + 19/240 = 79/240
+
+  Comparison
+    old reader: same shares
+    rewritten file: same shares
+
+  """
+
+test "people on both sides of a split own some of it in full" with scenarios {
+  with_file(mixed, () => {
+    expect run_command("in --price 487650.25 --age 'paul  ROUX=70' --age Odile=71 --age Léa=12")
+      == CommandResult { stdout: mixed_report }
+  })
+}
+
 const huge_report = """
   Holder  Usufruct  Bare ownership
   Marc    1/3       1/3

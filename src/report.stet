@@ -7,6 +7,7 @@ import ./reader { Reading }
 import ./register { Branch, Holder, Holding, Register, Step }
 import ./sale { Sale }
 import ./shares
+import ./valuation { ValuedSplit, percent }
 
 spec fn shows_shares(row: [Text], holder: Holder) -> Bool {
   row is [name, usufruct, bare_ownership]
@@ -138,8 +139,38 @@ fn rounded_up_line(sale: Sale) -> Text {
   if names.is_empty() { "" } else { "Rounded up: {names.join(", ")}\n" }
 }
 
+fn split_lines(split: ValuedSplit, names: [Text]) -> Text {
+  var out = "  split on line {split.line}\n", terms: List<Text> = ["{split.burdened}"]
+  for usufruct in split.usufructs.sorted_by(usufruct => usufruct.place) {
+    rate = "{percent(usufruct.age)}% (age {usufruct.age})"
+    out.add("    {names[usufruct.place]}: {usufruct.share} × {rate} = {usufruct.value}\n")
+    terms.push("{usufruct.value}")
+  }
+
+  out.add("    left: {equation(terms, "-", "{split.left}")}\n")
+  for bare in split.bare.sorted_by(bare => bare.place) {
+    out.add("    {names[bare.place]}: {bare.proportion} × {split.left} = {bare.value}\n")
+  }
+
+  out
+}
+
+fn valuation_section(sale: Sale) -> Text {
+  var out = sale.valuation.splits.map(split => split_lines(split, sale.names)).join("")
+  for at, part in sale.valuation.parts {
+    if part.values.size < 2 { continue }
+    terms = part.values.map(value => "{value}")
+    out.add("  sum for {sale.names[at]}: {equation(terms, "+", "{part.total}")}\n")
+  }
+
+  if out.is_empty() { "" } else { "\nValuation\n{out}" }
+}
+
 pub fn sale_text(sale: Sale) -> Text {
-  "Price: {sale.price}\n" + unicode.format_table(price_rows(sale), []) + rounded_up_line(sale)
+  "Price: {sale.price}\n"
+    + unicode.format_table(price_rows(sale), [])
+    + rounded_up_line(sale)
+    + valuation_section(sale)
 }
 
 fn verdict_lines(subject: Str, verdict: Verdict) -> Text {

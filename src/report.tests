@@ -1,7 +1,11 @@
 // These tests read the report of a generated file back, as a person who checks it would.
+import big { Nat }
+import ./ages { Age }
+import ./euros { Euros }
 import ./exact { Exact }
 import ./plans { Plan }
 import ./reader
+import ./sales { Ages }
 
 fn report_of(plan: Plan) -> Text { shares_text(reader.read(plans.file_text(plan))) }
 
@@ -44,16 +48,14 @@ fn checked(line: Str) -> Text {
   "{label}: {answer}"
 }
 
+fn cells(line: Str) -> Text {
+  line.split_text("  ").filter(cell => not cell.is_empty()).map(cell => cell.trim()).join(" | ")
+}
+
 test "the table has exactly the model's holders and shares" (plan: Plan) {
   report = report_of(plan)
   lines = report.cut_text("\n\n").0.lines()
-  rows = lines.map(
-    line => line.split_text("  ")
-      .filter(cell => not cell.is_empty())
-      .map(cell => cell.trim())
-      .join(" | ")
-  )
-  expect rows == ["Holder | Usufruct | Bare ownership"] + plans.rows(plan)
+  expect lines.map(cells) == ["Holder | Usufruct | Bare ownership"] + plans.rows(plan)
 }
 
 test "each equation is true, and the answers are the model's" (plan: Plan, right: Right) {
@@ -78,4 +80,51 @@ test "each equation is true, and the answers are the model's" (plan: Plan, right
 test "each remainder is worked out, and comes to the model's" (plan: Plan) {
   expect section(report_of(plan), "Remainders").map(checked)
     == plans.remainders(plan).map(rest => "line {rest.line}: {rest.share}")
+}
+
+fn sale_of(plan: Plan, cents: Nat, years: Ages) -> Text {
+  given = plans.holders(plan).map(who => Age { name: who.spelling, years: years[who.number] })
+  sale_text(Sale(reader.read(plans.file_text(plan)), Euros { cents }, given))
+}
+
+test "the price's table is the model's" (plan: Plan, price: u64, years: Ages) {
+  (cents, holders) = (Nat.from_u64(price), plans.holders(plan))
+  parts = holders.map(who => sales.part(plan, who, years))
+  var expected: List<Text> = ["Holder | Full ownership | Usufruct only | Bare only | Part | Euros"]
+  var rounded_up = List<Str>()
+  for at, (amount, is_up) in sales.payments(cents, parts) {
+    (name, held) = (holders[at].shown, sales.total_held(plan, holders[at]))
+    expected.push(
+      "{name} | {held.full} | {held.usufruct_only} | {held.bare_only} | {parts[at]} | {amount}"
+    )
+    if is_up { rounded_up.push(name) }
+  }
+
+  if not rounded_up.is_empty() { expected.push("Rounded up: {rounded_up.join(", ")}") }
+  expect section(sale_of(plan, cents, years), "Price: {sales.euros(cents)}")
+      .map(line => cells(line))
+    == expected
+}
+
+// Few drawn files have several splits, so each of these has at least two.
+test "the valuation is the model's" (first: Plan, sides: [Plan; 4], years: Ages) {
+  with_splits = Plan.equal(first, [:split(sides[0], sides[1]), :split(sides[2], sides[3])])
+  plan = each(first, with_splits)
+  (report, expected) = (sale_of(plan, Nat.zero(), years), sales.valuation(plan, years))
+  expect section(report, "Valuation") == expected
+  expect report.contains("Valuation") == not expected.is_empty()
+}
+
+test "a split's people are in the first table's order and spelling, and not in its own" {
+  text = `1/2 (Ana; Bob; Léa; Zoé); 1/2 {US (BOB; ana); NP (zoé; LÉA)}`
+  given = [Age { name: "Bob", years: 50 }, Age { name: "Ana", years: 51 }]
+  report = sale_text(Sale(reader.read(text), Euros { cents: Nat.zero() }, given))
+  expect section(report, "Valuation")[..6] == [
+    "  split on line 1",
+    "    Ana: 1/4 × 50% (age 51) = 1/8",
+    "    Bob: 1/4 × 60% (age 50) = 3/20",
+    "    left: 1/2 - 1/8 - 3/20 = 9/40",
+    "    Léa: 1/2 × 9/40 = 9/80",
+    "    Zoé: 1/2 × 9/40 = 9/80",
+  ]
 }

@@ -86,3 +86,37 @@ pub fn payments(cents: Nat, parts: [Exact]) -> List<(Text, Bool)> {
     (euros(floors[at].top.add(Nat.from_u64(if is_up { 1 } else { 0 }))), is_up)
   })
 }
+
+// The lines under "Valuation".
+pub fn valuation(plan: Plan, ages: Ages) -> List<Text> {
+  holders = plans.holders(plan)
+  var lines = List<Text>()
+  for split in splits(plan) {
+    users = holders.filter(who => not held_in(split, who).usufruct_only.is_zero())
+    if users.is_empty() { continue }
+
+    lines.push("  split on line {split.line}")
+    for who in users {
+      (share, age) = (held_in(split, who).usufruct_only, ages[who.number])
+      value = value_in(split, who, ages)
+      lines.push("    {who.shown}: {share} × {percent(age)}% (age {age}) = {value}")
+    }
+
+    taken = users.map(who => " - {value_in(split, who, ages)}").join("")
+    lines.push("    left: {all_bare_only(split)}{taken} = {left(split, ages)}")
+    for who in holders.filter(who => not held_in(split, who).bare_only.is_zero()) {
+      proportion = held_in(split, who).bare_only.over(all_bare_only(split))
+      value = value_in(split, who, ages)
+      lines.push("    {who.shown}: {proportion} × {left(split, ages)} = {value}")
+    }
+  }
+
+  for who in holders {
+    terms = values(plan, who, ages).filter(value => not value.is_zero()).map(value => "{value}")
+    if terms.size > 1 {
+      lines.push("  sum for {who.shown}: {terms.join(" + ")} = {part(plan, who, ages)}")
+    }
+  }
+
+  lines
+}
