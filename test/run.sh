@@ -29,6 +29,9 @@ names = ["".join(chr(ord("a") + int(digit)) for digit in str(n)) for n in range(
 files = {
     "wide": ";\n".join(names[:25_000] * 2),
     "most": ";\n".join(f"à Léa {name}" for name in names),
+    "one_split": f"{{US ({';'.join(names[:5_000])}); NP ({';'.join(reversed(names[5_000:]))})}}",
+    "ages": " ".join(f"--age={name}={n % 131}" for n, name in enumerate(names[:5_000])),
+    "many_splits": ";\n".join(f"{{US Odile; NP {name}}}" for name in names),
     "many_sets": ";\n".join(f"Léa {name}; LEA {name}" for name in names[:50_000]),
     "one_set": ";\n".join("".join(f"x{'.' * int(digit)}" for digit in f"{n:05}") for n in range(100_000)),
     "unlike": "".join(f"1/{10**6 + n} {names[n]};\n" for n in range(500)) + "reste Z",
@@ -55,3 +58,17 @@ expect_exit 1 deeply_ambiguous
 grep -q ambiguous: errors
 expect_exit 1 too_deep
 grep -q 'nested too deeply' errors
+
+# Expects the report to list $1 amounts, which add up to $2 cents.
+expect_paid() {
+  sed -n '/^Holder  *Full ownership/,/^$/p' report | grep -o '[0-9]*\.[0-9][0-9]$' | tr -d . > cents
+  test "$(awk '{ total += $1 } END { print NR, total }' cents)" = "$1 $2"
+}
+
+expect_exit 0 one_split --price 1234567.89 $(cat ages)
+expect_paid 100000 123456789
+expect_exit 0 many_splits --price 1234567.89 --age Odile=74
+expect_paid 100001 123456789
+test "$(grep -c '^  split on line ' report)" = 100000
+expect_exit 0 deepest --price 1000
+expect_paid 2 100000
