@@ -1,6 +1,7 @@
 // Exact fractions of any size, which are never negative.
 import big { Nat }
 import ./ratio { Ratio, is_above, minus, plus, same, times, whole }
+import ./sums
 
 // It's kept in lowest terms, so `==` compares values.
 pub type Fraction { pub readonly numerator: Nat, pub readonly denominator: Nat }
@@ -108,10 +109,21 @@ pub fn Fraction.div(self, divisor: Fraction) -> Fraction? {
   Fraction(@numerator.mul(divisor.denominator), @denominator.mul(divisor.numerator))
 }
 
-pub fn sum<T>(items: [T], term: fn(T) -> Fraction) -> Fraction {
-  var total = Fraction.zero()
-  for item in items { total = total.add(term(item)) }
-  total
+pub spec fn total(terms: [Fraction]) -> Ratio { sums.sum(terms, term => term.value()) }
+
+pub fn sum(terms: [Fraction]) -> Fraction {
+  claim same(result.value(), total(terms))
+
+  var so_far = Fraction.zero()
+  for at, term in terms {
+    invariant same(so_far.value(), total(terms[..at]))
+
+    spec before = so_far.value()
+    so_far = so_far.add(term)
+    proof ratio.sum_grows(before, so_far.value(), total(terms[..at]), term.value())
+  }
+
+  so_far
 }
 
 // Returns one minus this fraction, or none if that would be negative.

@@ -4,6 +4,7 @@ part proofs/register
 import ./fraction { Fraction }
 import ./notation { Name, Right }
 import ./ratio { Ratio, plus, same, times, whole }
+import ./sums
 
 pub type Origin = stated | remainder | equal
 

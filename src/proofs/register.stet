@@ -44,3 +44,16 @@ proof fn sum_follows_one_gift(
     prove share_at(after, last, right) == share_at(before, last, right)
   }
 }
+
+pub proof fn given_out_is_a_sum(register: Register, right: Right, term: fn(Holder) -> Ratio) {
+  require every _, holder in register.holders {
+    term(holder) == holder.holding(right).share.value()
+  }
+
+  claim register.given_out(right) == sums.sum(register.holders.values(), term)
+
+  holders = register.holders.values()
+  prove every count in 0..=holders.size {
+    sum_of_holders(holders[..count], right) == sums.sum(holders[..count], term)
+  }
+}
