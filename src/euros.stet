@@ -8,10 +8,19 @@ import ./ratio { Ratio, is_above, plus, same, times, whole }
 
 pub data Euros { cents: Nat }
 
+// Whether the text is this amount in digits, as in 533.04.
+pub spec fn Euros.is_written_as(self, text: Str) -> Bool {
+  cents = @cents.value()
+  text.bytes == decimal(cents / 100) + "." + decimal(cents % 100 / 10) + decimal(cents % 10)
+}
+
 pub Euros is Shown {
   fn text(self) -> Text {
-    digits = "{@cents}".pad_start(3, '0')
-    "{digits[..digits.size - 2]}.{digits[digits.size - 2..]}"
+    claim @is_written_as(result)
+
+    division = @cents.div_rem(Nat.from_u64(100)) else never
+    cents = division.remainder.to_u64() else never
+    "{division.quotient}.{cents / 10}{cents % 10}"
   }
 }
 

@@ -50,6 +50,16 @@ fn print_reasons(reasons: [Text]) {
 
 // The sections that a price adds to the report.
 fn sale_sections(reading: Reading, price: Euros?, given: [Age]) -> Text {
+  claim if price is some(amount) {
+    if Sale(reading, amount, given) returns sold {
+      succeeds and result == "\n" + report.sale_text(sold)
+    } else {
+      fails
+    }
+  } else {
+    succeeds and result == ""
+  }
+
   if price is some(amount) { "\n" + report.sale_text(Sale(reading, amount, given)) } else { "" }
 }
 

@@ -111,7 +111,22 @@ pub fn shares_text(reading: Reading) -> Text {
   sections.join("\n")
 }
 
+spec fn shows_payment(row: [Text], sale: Sale, at: Int) -> Bool {
+  row is [name, full, usufruct_only, bare_only, part, amount]
+    and 0 <= at < sale.stakes.size
+    and name == sale.names[at]
+    and sale.stakes[at].full.is_written_as(full)
+    and sale.stakes[at].usufruct_only.is_written_as(usufruct_only)
+    and sale.stakes[at].bare_only.is_written_as(bare_only)
+    and sale.valuation.parts[at].total.is_written_as(part)
+    and sale.payments[at].amount.is_written_as(amount)
+}
+
 fn price_rows(sale: Sale) -> List<List<Text>> {
+  claim result.size == sale.stakes.size + 1
+  claim result[0] == ["Holder", "Full ownership", "Usufruct only", "Bare only", "Part", "Euros"]
+  claim every at in 0..sale.stakes.size { shows_payment(result[at + 1], sale, at) }
+
   var rows: List<List<Text>> = [
     ["Holder", "Full ownership", "Usufruct only", "Bare only", "Part", "Euros"],
   ]
@@ -167,6 +182,8 @@ fn valuation_section(sale: Sale) -> Text {
 }
 
 pub fn sale_text(sale: Sale) -> Text {
+  claim result.starts_with("Price: {sale.price}\n" + unicode.format_table(price_rows(sale), []))
+
   "Price: {sale.price}\n"
     + unicode.format_table(price_rows(sale), [])
     + rounded_up_line(sale)
