@@ -100,7 +100,6 @@ pub fn Ownership.new(reading: Reading) -> Ownership {
   var in_full = List.filled(holders.size, Fraction.zero()), splits = List<Split>()
   proof sums.zero_terms(in_full, term => term.value())
   for at, lot in lots {
-    invariant in_full.size == holders.size
     invariant same(plus(total(in_full), all_burdened(splits)), shares.total(lots[..at]))
 
     stakes = stakes_in(lot, holders)

@@ -35,9 +35,6 @@ pub proof fn plus_keeps_same(a: Ratio, b: Ratio, c: Ratio, d: Ratio) {
 pub proof fn sum_grows(before: Ratio, after: Ratio, sum: Ratio, term: Ratio) {
   require same(before, sum), same(after, plus(before, term))
   claim same(after, plus(sum, term))
-
-  plus_keeps_same(before, sum, term, term)
-  same_is_transitive(after, plus(before, term), plus(sum, term))
 }
 
 pub proof fn same_compares_alike(a: Ratio, b: Ratio) {
@@ -97,29 +94,16 @@ pub proof fn parts_multiply(
 pub proof fn gains_add_up(start: Ratio, middle: Ratio, end: Ratio, first: Ratio, second: Ratio) {
   require same(middle, plus(start, first)), same(end, plus(middle, second))
   claim same(end, plus(start, plus(first, second)))
-
-  sum_grows(middle, end, plus(start, first), second)
-  plus_is_associative(start, first, second)
 }
 
 pub proof fn products_add_up(a: Ratio, b: Ratio, c: Ratio, d: Ratio, factor: Ratio) {
   require same(a, times(c, factor)), same(b, times(d, factor))
   claim same(plus(a, b), times(plus(c, d), factor))
-
-  plus_keeps_same(a, times(c, factor), b, times(d, factor))
-  same_is_transitive(
-    plus(a, b),
-    plus(times(c, factor), times(d, factor)),
-    times(plus(c, d), factor),
-  )
 }
 
 pub proof fn pairs_add_up(a: Ratio, b: Ratio, first: Ratio, c: Ratio, d: Ratio, second: Ratio) {
   require same(plus(a, b), first), same(plus(c, d), second)
   claim same(plus(plus(a, c), plus(b, d)), plus(first, second))
-
-  plus_keeps_same(plus(a, b), first, plus(c, d), second)
-  prove plus(plus(a, c), plus(b, d)) == plus(plus(a, b), plus(c, d))
 }
 
 // Two totals, `a` and `b`, grow by `c` and `d`.
@@ -138,8 +122,6 @@ pub proof fn both_grow(
   claim same(plus(new_a, new_b), plus(first, second))
 
   pairs_add_up(a, b, first, c, d, second)
-  plus_keeps_same(new_a, plus(a, c), new_b, plus(b, d))
-  same_is_transitive(plus(new_a, new_b), plus(plus(a, c), plus(b, d)), plus(first, second))
 }
 
 // Two equal totals have `common` in common, so what else they have is equal too.
@@ -147,8 +129,6 @@ pub proof fn rests_are_equal(common: Ratio, a: Ratio, b: Ratio, first: Ratio, se
   require same(plus(common, a), first), same(plus(common, b), second), same(first, second)
   claim same(a, b)
 
-  same_is_transitive(plus(common, a), first, second)
-  same_is_transitive(plus(common, a), second, plus(common, b))
   plus_cancels(common, a, b)
 }
 

@@ -207,11 +207,6 @@ fn Lot.new(line: Int, recipient: Recipient, chain: Chain) -> Lot {
   var register = Register()
   distribute(edit register, recipient, :usufruct, chain)
   distribute(edit register, recipient, :bare_ownership, chain)
-  proof ratio.same_is_transitive(
-    register.given_out(:usufruct),
-    chain.share.value(),
-    register.given_out(:bare_ownership),
-  )
   Lot { line, register }
 }
 

@@ -122,15 +122,7 @@ fn share_out(edit parts: List<Part>, split: ValuedSplit) {
   for at, usufruct in split.usufructs {
     invariant same(all_parts(parts), plus(start, usufruct_values(split.usufructs[..at])))
 
-    spec before = all_parts(parts)
     credit(edit parts, usufruct.place, usufruct.value)
-    proof ratio.gains_add_up(
-      start,
-      before,
-      all_parts(parts),
-      usufruct_values(split.usufructs[..at]),
-      usufruct.value.value(),
-    )
   }
 
   spec middle = all_parts(parts)
@@ -147,14 +139,6 @@ fn share_out(edit parts: List<Part>, split: ValuedSplit) {
       bare.value.value(),
     )
   }
-
-  proof ratio.gains_add_up(
-    start,
-    middle,
-    all_parts(parts),
-    usufruct_values(split.usufructs),
-    bare_values(split.bare),
-  )
 }
 
 // The ages and the parts are in the first table's order.
@@ -189,10 +173,5 @@ pub fn Valuation.new(ownership: Ownership, ages: [Years?]) -> Valuation {
     }
   }
 
-  proof ratio.same_is_transitive(
-    all_parts(parts),
-    plus(full, all_burdened(ownership.splits)),
-    whole(1),
-  )
   Valuation { splits, parts }
 }

@@ -49,11 +49,6 @@ proof fn both_sides_total(split: Split, burdened: Fraction) {
     all_usufruct_only(users),
     all_usufruct_only(split.stakes),
   )
-  ratio.same_is_transitive(
-    burdened.value(),
-    all_usufruct_only(split.stakes),
-    all_bare_only(split.stakes),
-  )
   ratio.same_is_transitive(burdened.value(), all_bare_only(split.stakes), all_bare_only(owners))
 }
 
