@@ -121,6 +121,10 @@ fn answer(text: Str, rewrite: cli.File?, price: Euros?, given_ages: [Age]) -> Ou
   comparison = crosscheck.run(text, reading.register)
   io.write_stdout(report.shares_text(reading))
   io.write_stdout(sections + "\n" + report.comparison_text(comparison))
+
+  // Without this step, the claim about what's printed takes a long search.
+  prove io.printed()
+    == report.shares_text(reading) + sections + "\n" + report.comparison_text(comparison)
   if not comparison.agrees() {
     if rewrite is some(out) { io.print_error("shares: {out} wasn't saved") }
     return :unconfirmed
