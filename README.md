@@ -2,13 +2,15 @@
 
 Reads a French notary's ownership shorthand, and prints each holder's share of the usufruct and of
 the bare ownership, with the arithmetic. It checks those shares against the older Python reader in
-legacy/, and against its own reading of the file as the older Python writer rewrites it.
+legacy/, and against its own reading of the file as the older Python writer rewrites it. It
+can also divide a sale price among the holders.
 
 Build it with Python 3.11 or later and a C compiler installed, and ship all of out/.
 
     stet release -o out/shares
     out/shares examples/varenne.txt
     out/shares examples/varenne.txt --rewrite tidy.txt
+    out/shares examples/varenne.txt --price 325000,50 --age "Odile Varenne=74"
 
 `--rewrite` saves the rewritten file, if everything agrees and the name is free. It has no comments,
 no marks after keywords and no `à` before recipients, and its fractions are in lowest terms.
@@ -17,7 +19,7 @@ no marks after keywords and no `à` before recipients, and its fractions are in 
 |-|-|
 | 0 | The file is accepted, and both comparisons agree. |
 | 1 | The file is refused. The reasons go to standard error, and no shares are printed. |
-| 2 | The command line is wrong, or a file couldn't be read or saved. |
+| 2 | The command line is wrong, an age is missing, or a file couldn't be read or saved. |
 | 3 | The shares are printed, but a comparison differs or couldn't be made. |
 
 ## The shorthand
@@ -83,6 +85,53 @@ Spell them the same if they're one person, and add a first name or another word 
 **Any other difference makes two people,** with no warning. René and Renée are two, and so are Odile
 and Mme Odile.
 
+## Dividing a sale price
+
+    shares deed.txt --price 1000 --age "Odile=74"
+
+The price is in euros: any number of digits, and then perhaps a period or a comma and exactly two
+more. `--age` may be repeated. It takes any spelling that counts as that person, and their completed
+years, from 0 to 130.
+
+**Full ownership** is what a person receives outside braces. Somebody on both sides of one split also
+holds the smaller of their two shares there in full ownership. Everything else in a split is
+*usufruct only* or *bare only*. Shares in different splits never merge into full ownership.
+
+Full ownership is worth its share, and each split is valued by itself. Usufruct only is worth its
+share times the rate for its holder's age. What those usufructs leave goes to that split's bare-only
+holders, in proportion to their bare-only shares. A person's *part* is the exact sum of their values.
+
+| Age | 0–20 | 21–30 | 31–40 | 41–50 | 51–60 | 61–70 | 71–80 | 81–90 | 91–130 |
+|-|-|-|-|-|-|-|-|-|-|
+| Rate | 90% | 80% | 70% | 60% | 50% | 40% | 30% | 20% | 10% |
+
+**This is the tax scale for life usufructs (CGI article 669). It isn't for fixed-term or successive
+ones,** and the shorthand can't tell those apart.
+
+Each person's part of the price is rounded down to the cent. The leftover cents go one each to those
+who lost most, with ties to the earlier in the table. For `1/3 Odile; reste {US Odile; NP (Marc; Léa)}`,
+these sections come just before the comparisons, which still cover the shares alone:
+
+    Price: 1000.00
+    Holder  Full ownership  Usufruct only  Bare only  Part  Euros
+    Odile   1/3             2/3            0          8/15  533.34
+    Marc    0               0              1/3        7/30  233.33
+    Léa     0               0              1/3        7/30  233.33
+    Rounded up: Odile
+
+    Valuation
+      split on line 1
+        Odile: 2/3 × 30% (age 74) = 1/5
+        left: 2/3 - 1/5 = 7/15
+        Marc: 1/2 × 7/15 = 7/30
+        Léa: 1/2 × 7/15 = 7/30
+      sum for Odile: 1/3 + 1/5 = 8/15
+
+An age is needed for everybody whose usufruct only is above 0, and other holders' ages change nothing.
+The command exits with 2, printing no report and saving nothing, for a malformed price or age, `--age`
+without `--price`, two ages for one person, an age for somebody who isn't in the file, or a missing
+age. A refused file exits with 1, whoever has an age.
+
 ## What's proved, checked and tested
 
 **Proved.** The proofs begin at what the parser makes of the file that the command line names, and
@@ -104,16 +153,29 @@ end at what the command prints, saves and exits with.
   Each verdict is listed under its own comparison.
 - A run with `--rewrite` that exits with 0 has saved the text that was compared, under that name.
 - The only way that the command writes a file is a library call that refuses a name that's taken.
+- With a price, the parts total exactly one, and the euros add up to exactly the price. Each amount
+  is less than a cent from its holder's part of the price. What each part comes to is only tested.
+- A holder's full ownership plus usufruct only is their usufruct in the first table, and likewise for
+  bare ownership. Those two columns are found by taking full ownership away, whose size is only
+  tested.
+- The price's table has those shares, parts and euros, in digits, under the right headings and in the
+  first table's order and spelling.
+- Without a price, the report has no more sections. A run that stops for whose ages were given prints
+  no report and saves nothing.
 
 The proofs are about runs that finish, and take Stet's own libraries on trust. Working out a parsed
 file's shares is also proved not to panic, unless the stack runs out or the check below fails.
 
-**Checked on every run:** reducing a fraction doesn't change its value.
+**Checked on every run:** reducing a fraction doesn't change its value. With a price, nobody's full
+ownership is more than either of their shares, and a split's usufructs are worth no more than their
+shares.
 
 **Only tested:**
 - Parsing, including the marks after keywords, and that `à` changes nobody's share.
 - Which spellings are one person or look alike, which names a refusal lists, and the name and place
   of each holder in the report.
+- Reading a price and an age, whose age it is, and which ages are wrong or missing.
+- What counts as full ownership, the rates, each person's values, and who gets the leftover cents.
 - Finding two remainders in a file that also has a syntax error.
 - That fractions are in lowest terms, and so that equal shares are never reported as different.
 - Lining up the table, the text of the equations, the line numbers, and the rest of the wording of
@@ -128,4 +190,6 @@ model of the refusal (src/drafts.tests), and damaged files against the old reade
 is also run on old code that swaps the two rights, or gets a share slightly wrong. Both readers are
 tried on generated ways of typing a name (src/notation.tests), on generated files with and without
 `à` and marks after keywords (src/wording.tests), and on all of Unicode's line breaks and invisible
-characters. The built program is run on files of 100,000 holders (test/run.sh).
+characters. Both of a price's sections are compared with a model's, for generated files, prices and
+ages (src/sales.tests). The built program is run on files of 100,000 holders, with and without a price
+(test/run.sh).
