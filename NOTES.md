@@ -1,7 +1,10 @@
 # Notes
 
 ## Open questions about the spec
-None.
+- What should `PP` mean where it meets a split, as in `PP (Marc; {US Odile; NP Léa})` or
+  `{US (PP Odile; Marc); NP Léa}`? Giving those people both rights would break rule 4, and ignoring
+  the `PP` would break rule 11. So for now, `PP` anywhere inside braces is a syntax error, and so are
+  braces anywhere in what `PP` marks, even if their share is 0 or both sides name the same people.
 
 ## Rules that must always hold
 1. Usufruct and bare ownership each total exactly one, or the file is refused.
@@ -17,12 +20,15 @@ None.
    part of it.
 10. A holder's full ownership plus usufruct only is their usufruct in the first table, and likewise
     for bare ownership.
+11. No report shows a share that I marked `PP` as anything but full ownership.
+12. `PP` never makes two holders out of one person.
 
 ## Other rules
 - A name is one or more words on one line. A word begins with a letter, and may also have accents,
   hyphens, periods and apostrophes, but no digits and no invisible characters.
-- `reste`, `US` and `NP` may be in any case, and can't be a word of a name, with or without periods
-  or hyphens after them. So `Marc Reste. Roux` is a syntax error.
+- `reste`, `US`, `NP` and `PP` may be in any case, and can't be a word of a name, with or without
+  periods or hyphens after them. So `Marc Reste. Roux` is a syntax error.
+- `PP` may be on an earlier line than its recipient. The report gives the line of the name.
 - `à` may be on an earlier line than its recipient. It has to be a word by itself, so `À. Roux` and
   `à-Odile` are names.
 - An accent is one of Unicode's marks from U+0300 to U+036F, typed alone or as part of a letter. So ø
@@ -53,7 +59,7 @@ None.
   so the exit code is 3.
 - A price has at least one digit before its decimals, and no sign, spaces or thousands separators. It
   may be 0. Of two `--price` options, the last counts.
-- An age is digits alone. The name before it may have spaces around it, but no `à`.
+- An age is digits alone. The name before it may have spaces around it, but no `à` or `PP`.
 - Two ages for one person are an error even if they're equal, or aren't needed.
 - A malformed price or age, or `--age` without `--price`, exits with 2 before the file is read, like
   any wrong command line. Whose ages they are is only looked at once the file is accepted.
