@@ -14,6 +14,11 @@ Split = namedtuple("Split", "usufruct bare_ownership")
 REMAINDER = "reste"
 EQUAL = "equal"
 
+# A recipient's scope is what it's inside, at any depth: a split's braces, what PP marks, or neither.
+IN_SPLIT = "split"
+IN_FULL = "full"
+UNMARKED = "unmarked"
+
 Holder = namedtuple("Holder", "name usufruct bare_ownership")
 Token = namedtuple("Token", "kind value line")
 
@@ -25,7 +30,7 @@ TOKEN = re.compile(
     r"|(?P<line_end>[\r\n]|#[^\r\n\v\f\x85\u2028\u2029]*)"
     r"|(?P<fraction>[0-9]+/[0-9]+)"
     r"|(?P<mark>[(){};])"
-    rf"|(?P<keyword>(?ai:reste|us|np))(?:[.-]+|(?!{IN_WORD}))"
+    rf"|(?P<keyword>(?ai:reste|us|np|pp))(?:[.-]+|(?!{IN_WORD}))"
     rf"|(?P<word>{IN_WORD}+)"
 )
 
@@ -90,26 +95,33 @@ class Parser:
             return token.value
         return REMAINDER if self.accept("reste") else EQUAL
 
-    def group(self, closer, in_split):
+    def group(self, closer, scope):
         entries = []
         while not entries or self.accept(";"):
-            entries.append((self.portion(), self.recipient(in_split)))
+            entries.append((self.portion(), self.recipient(scope)))
         self.expect(closer)
         return Group(entries)
 
-    def recipient(self, in_split):
+    def recipient(self, scope):
+        if mark := self.accept("pp"):
+            if scope is IN_SPLIT:
+                raise Refused(f"line {mark.line}: a single right is marked PP")
+            scope = IN_FULL
+
         self.accept("à")
         if self.accept("("):
-            return self.group(")", in_split)
+            return self.group(")", scope)
 
         if brace := self.accept("{"):
-            if in_split:
+            if scope is IN_SPLIT:
                 raise Refused(f"line {brace.line}: a right is split twice")
+            if scope is IN_FULL:
+                raise Refused(f"line {brace.line}: a share that's marked PP is split")
             self.expect("us")
-            usufruct = self.recipient(True)
+            usufruct = self.recipient(IN_SPLIT)
             self.expect(";")
             self.expect("np")
-            bare_ownership = self.recipient(True)
+            bare_ownership = self.recipient(IN_SPLIT)
             self.expect("}")
             return Split(usufruct, bare_ownership)
 
@@ -118,7 +130,7 @@ class Parser:
 
 def parse(text):
     """Returns the whole file as a Group."""
-    return Parser(text).group("end", False)
+    return Parser(text).group("end", UNMARKED)
 
 
 def fractions_of(group):

@@ -794,3 +794,154 @@ test "the price is divided even if a comparison differs" with scenarios, Old = F
     expect ran.stdout.contains("1     7.00\n\nComparison\n  old reader: DIFFERS")
   })
 }
+
+const one_odile_report = """
+  Holder  Usufruct  Bare ownership
+  Odile   1         1/2
+  Marc    0         1/4
+  Léa     0         1/4
+
+  Usufruct
+    Odile
+      line 1: 1/2
+      line 2: 1/2
+      sum: 1/2 + 1/2 = 1
+    total: 1
+
+  Bare ownership
+    Odile
+      line 1: 1/2
+    Marc
+      line 2: 1/2 × 1/2 (equal) = 1/4
+    Léa
+      line 2: 1/2 × 1/2 (equal) = 1/4
+    total: 1/2 + 1/4 + 1/4 = 1
+
+  Price: 1000.00
+  Holder  Full ownership  Usufruct only  Bare only  Part   Euros
+  Odile   1/2             1/2            0          13/20  650.00
+  Marc    0               0              1/4        7/40   175.00
+  Léa     0               0              1/4        7/40   175.00
+
+  Valuation
+    split on line 2
+      Odile: 1/2 × 30% (age 74) = 3/20
+      left: 1/2 - 3/20 = 7/20
+      Marc: 1/2 × 7/20 = 7/40
+      Léa: 1/2 × 7/20 = 7/40
+    sum for Odile: 1/2 + 3/20 = 13/20
+
+  Comparison
+    old reader: same shares
+    rewritten file: same shares
+
+  """
+
+test "PP Odile is Odile, and is paid for full ownership" with scenarios {
+  with_file("1/2 PP Odile;\n1/2 \{US Odile; NP (Marc; Léa)}\n", () => {
+    expect run_command("in --price 1000 --age Odile=74")
+      == CommandResult { stdout: one_odile_report }
+  })
+}
+
+const marked_group_report = """
+  Holder       Usufruct  Bare ownership
+  Marc         1/2       1/2
+  Léa          1/4       1/4
+  P.P. Martin  1/4       1/4
+
+  Remainders
+    line 2: 1 - 1/4 = 3/4
+
+  Usufruct
+    Marc
+      line 1: 1/4
+      line 2: 3/4 (remainder) × 1/3 (equal) = 1/4
+      sum: 1/4 + 1/4 = 1/2
+    Léa
+      line 2: 3/4 (remainder) × 1/3 (equal) = 1/4
+    P.P. Martin
+      line 2: 3/4 (remainder) × 1/3 (equal) = 1/4
+    total: 1/2 + 1/4 + 1/4 = 1
+
+  Bare ownership
+    Marc
+      line 1: 1/4
+      line 2: 3/4 (remainder) × 1/3 (equal) = 1/4
+      sum: 1/4 + 1/4 = 1/2
+    Léa
+      line 2: 3/4 (remainder) × 1/3 (equal) = 1/4
+    P.P. Martin
+      line 2: 3/4 (remainder) × 1/3 (equal) = 1/4
+    total: 1/2 + 1/4 + 1/4 = 1
+
+  Comparison
+    old reader: same shares
+    rewritten file: same shares
+
+  """
+
+test "PP may mark a group, and is left out of the rewritten file" with scenarios {
+  with_file("1/4 pp. à Marc;\nreste PP-(Marc; PP Léa; P.P. Martin)\n", () => {
+    expect run_command("in --rewrite out") == CommandResult { stdout: marked_group_report }
+    expect read_file("out") == "1/4 Marc;\nreste (Marc; Léa; P.P. Martin)\n"
+  })
+}
+
+const marked_equals_report = """
+  Holder   Usufruct  Bare ownership
+  Odile    2/3       2/3
+  Jean-PP  1/3       1/3
+
+  Usufruct
+    Odile
+      line 1: 1/3 (equal)
+      line 4: 1/3 (equal)
+      sum: 1/3 + 1/3 = 2/3
+    Jean-PP
+      line 3: 1/3 (equal)
+    total: 2/3 + 1/3 = 1
+
+  Bare ownership
+    Odile
+      line 1: 1/3 (equal)
+      line 4: 1/3 (equal)
+      sum: 1/3 + 1/3 = 2/3
+    Jean-PP
+      line 3: 1/3 (equal)
+    total: 2/3 + 1/3 = 1
+
+  Comparison
+    old reader: same shares
+    rewritten file: same shares
+
+  """
+
+test "PP may mark an equal share, from an earlier line" with scenarios {
+  with_file("PP Odile;\nPp\nà Jean-PP;\nPP.Odile\n", () => {
+    expect run_command("in") == CommandResult { stdout: marked_equals_report }
+  })
+}
+
+test "a misplaced PP is a syntax error" with scenarios {
+  (entry, reason) = each(
+    ("1/2 Odile PP", "column 11: expected ';' or the end of the file"),
+    ("PP 1/2 Odile", `column 4: expected a name, '(' or '{'`),
+    ("1/2 à PP Odile", `column 7: expected a name, '(' or '{'`),
+    ("1/2 PP PP Odile", `column 8: expected a name, '(' or '{'`),
+  )
+  expect_refused("{entry}; reste Marc\n", ["line 1, {reason}"])
+}
+
+test "PP doesn't hide names that look alike" with scenarios {
+  expect_refused("1/2 PP Léa Roux;\nreste LEA ROUX\n", [
+    "line 1: these names may be one person: Léa Roux (line 1), LEA ROUX (line 2)",
+  ])
+}
+
+test "a split under PP refuses the file, and doesn't hide two remainders" with scenarios {
+  expect_refused("reste PP (Marc;\n\{US Odile; NP Léa});\nreste.PP Marc\n", [
+    "line 2, column 1: a share that's marked PP can't be split into US and NP",
+    "line 1: ambiguous: this group's remainder is claimed on line 1 and on line 3",
+  ])
+}

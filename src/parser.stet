@@ -30,8 +30,11 @@ fn continues_word(c: Char) -> Bool {
 }
 
 fn is_keyword(word: Str) -> Bool {
-  ["reste", "us", "np"].any(keyword => word.equals_no_case_ascii(keyword))
+  ["reste", "us", "np", "pp"].any(keyword => word.equals_no_case_ascii(keyword))
 }
+
+// What a recipient is inside, at any depth: nothing special, a split's braces, or what PP marks.
+type Scope = unmarked | split | full
 
 type Parser { input: scan.Scanner, lines: scan.LineIndex }
 
@@ -113,11 +116,11 @@ fn Parser.holder(edit self) -> Recipient {
   :holder(Name(words.join(" ")), line)
 }
 
-fn Parser.group(edit self, start: Size, is_in_split: Bool) -> Recipient {
+fn Parser.group(edit self, start: Size, scope: Scope) -> Recipient {
   var entries = List<Entry>()
   while entries.is_empty() or @eat_mark(";") {
     portion = @portion()
-    entries.push(Entry { portion, recipient: @recipient(is_in_split) })
+    entries.push(Entry { portion, recipient: @recipient(scope) })
   }
 
   :group(Group { line: @lines.line_at(start), entries })
@@ -125,37 +128,51 @@ fn Parser.group(edit self, start: Size, is_in_split: Bool) -> Recipient {
 
 fn Parser.split(edit self, start: Size) -> Recipient {
   if not @eat_keyword("us") { fail @expected("US") }
-  usufruct = @recipient(true)
+  usufruct = @recipient(:split)
   if not @eat_mark(";") { fail @expected("';'") }
   if not @eat_keyword("np") { fail @expected("NP") }
-  bare_ownership = @recipient(true)
+  bare_ownership = @recipient(:split)
   if not @eat_mark("}") { fail @expected("'}'") }
   :split(usufruct, bare_ownership, @lines.line_at(start))
 }
 
-fn Parser.recipient(edit self, is_in_split: Bool) -> Recipient {
+// Consumes any PP, and returns the scope of what follows. A share outside braces is full ownership
+// already, so the tree needs no mark, as long as PP and splits are kept apart.
+fn Parser.scope(edit self, outer: Scope) -> Scope {
+  @skip_space()
+  start = @input.offset()
+  if not @eat_keyword("pp") { return outer }
+  if outer is :split {
+    fail @input.error_at(start, "a share of US or NP can't be marked PP")
+  }
+
+  :full
+}
+
+fn Parser.recipient(edit self, outer: Scope) -> Recipient {
   max_depth 1000
 
+  scope = @scope(outer)
   @skip_space()
   if @eat_word(is_preposition) is not none { @skip_space() }
   start = @input.offset()
   if @input.eat("(") {
-    group = @group(start, is_in_split)
+    group = @group(start, scope)
     if not @eat_mark(")") { fail @expected("';' or ')'") }
     return group
   }
 
   if not @input.eat("\{") { return @holder() }
-  if is_in_split {
-    fail @input.error_at(start, "only full ownership can be split into US and NP")
+  match scope {
+    :unmarked => @split(start)
+    :split => fail @input.error_at(start, "only full ownership can be split into US and NP")
+    :full => fail @input.error_at(start, "a share that's marked PP can't be split into US and NP")
   }
-
-  @split(start)
 }
 
 pub fn parse(text: Str) -> Recipient {
   var parser = Parser(text)
-  file = parser.group(parser.input.offset(), false) catch TooDeep(_) {
+  file = parser.group(parser.input.offset(), :unmarked) catch TooDeep(_) {
     fail parser.input.error("the groups are nested too deeply")
   }
 

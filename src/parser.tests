@@ -51,6 +51,33 @@ test "à stands once before a recipient, and is only part of a name after its fi
   expect read(name) == "[= {name}@1]"
 }
 
+test "PP stands once, after the portion and before any à" {
+  expect read("1/2 PP A; reste pp.-à (Pp\n# B\nÀ\nB; PP.C)") == "[1/2 A@1, rest@1 [= B@4, = C@4]]"
+  expect read(each("PP 1/2 A", "PP reste A", "PP PP A", "PP.PP A", "PP ;A", "PP."))
+    == `1:4 expected a name, '(' or '{'`
+  expect read("à PP A") == `1:3 expected a name, '(' or '{'`
+}
+
+test "PP can't be a word of a name, but may be part of a word" {
+  expect read(each("Marc PP", "Marc pp. Roux")) == "1:6 expected ';' or the end of the file"
+  name = each("P.P. Martin", "Jean-PP", "J.PP.", "PPA", "Ppà", "Pp'o", "P P")
+  expect read("{name}; PP {name}") == "[= {name}@1, = {name}@1]"
+}
+
+test "PP is refused inside a split and around one, at any depth" {
+  inside = "a share of US or NP can't be marked PP"
+  expect read(`{US PP A; NP B}`) == "1:5 {inside}"
+  expect read(`{US A; NP (B; (1/2 C; reste PP (D)))}`) == "1:29 {inside}"
+
+  around = "a share that's marked PP can't be split into US and NP"
+  expect read(`PP à {US A; NP B}`) == "1:6 {around}"
+  expect read(`PP (PP A; (1/1 B; 0/1 {US C; NP C}))`) == "1:23 {around}"
+}
+
+test "PP marks only its own entry" {
+  expect read(`PP (A); {US B; NP C}; PP D`) == "[= [= A@1], = <B@1 | C@1>, = D@1]"
+}
+
 test "a mistake is reported where it is" {
   expect read("") == `1:1 expected a name, '(' or '{'`
   expect read("(A; B;)") == `1:7 expected a name, '(' or '{'`

@@ -43,6 +43,21 @@ class Reader(unittest.TestCase):
             with self.subTest(text), self.assertRaises(Refused):
                 read(text)
 
+    def test_pp_is_a_keyword_before_a_person_or_a_group(self):
+        self.assertEqual(read("1/2 PP A; reste pp.\nà (PP-A; B)"), ["A 3/4 3/4", "B 1/4 1/4"])
+        for name in ["P.P. Martin", "Jean-PP", "J.PP.", "PPA", "Ppà", "Pp'o", "P P"]:
+            with self.subTest(name):
+                self.assertEqual(read(f"PP {name}; {name}"), [f"{name} 1 1"])
+        for text in ["PP", "PP 1/1 A", "PP reste A", "A PP", "A pp. B", "à PP A", "PP PP A"]:
+            with self.subTest(text), self.assertRaises(Refused):
+                read(text)
+
+    def test_pp_and_splits_are_kept_apart(self):
+        self.assertEqual(read("PP (A); {US A; NP B}; PP B"), ["A 2/3 1/3", "B 1/3 2/3"])
+        for text in ["{US PP A; NP B}", "{US A; NP (B; (PP C))}", "PP {US A; NP B}", "PP (A; ({US B; NP C}))"]:
+            with self.subTest(text), self.assertRaisesRegex(Refused, "marked PP"):
+                read(text)
+
     def test_comments_and_line_ends(self):
         self.assertEqual(read("\ufeff# reste\r\nA\u00a0; # C;\rB"), ["A 1/2 1/2", "B 1/2 1/2"])
 
