@@ -23,17 +23,20 @@ test "the two readers accept and refuse the same groups" (draft: Draft) {
   expect_readers_agree(drafts.File(draft).text)
 }
 
+const marked_in_full = `1/2 PP à (A; pp-B); reste (PP C; {US A; NP B})`
+
 const every_feature =
   "\u{feff}1/4 Léa d'A.; # x\r\nreste \{US Jo-Lu;\tNP (B; (1/3 C; 2/3 LÉA D’A.))}"
 
 const stray_characters = " \n\r\u{a0}\u{c}\u{0}\u{85}\u{200b}\u{feff}\u{301}#;()\{}/07٣²-.',_xßİ"
 
 const stray_words: List<Text> = [
-  "", " reste ", "us", " NP", "1/2", "; reste D", "; 0/1 D", "reste.", " us-", " à ", "À",
+  "", " reste ", "us", " NP", "1/2", "; reste D", "; 0/1 D", "reste.", " us-", " à ", "À", " PP ",
+  "pp.",
 ]
 
 test "the two readers treat every small damage alike" {
-  chars = every_feature.char_list().map(c => "{c}")
+  chars = each(every_feature, marked_in_full).char_list().map(c => "{c}")
   damage = stray_characters.char_list().map(c => "{c}") + stray_words
   for at in 0..chars.size {
     (before, after) = (chars[..at].join(""), chars[at + 1..].join(""))

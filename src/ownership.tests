@@ -1,4 +1,4 @@
-import ./plans { Plan }
+import ./plans { Person, Plan }
 import ./reader
 import ./sales
 
@@ -27,4 +27,24 @@ test "each holder's three shares are the model's" (plan: Plan) {
     total = sales.total_held(plan, who)
     "{total.full} {total.usufruct_only} {total.bare_only}"
   })
+}
+
+// If the file is accepted, it has the plan's holders, and the marked ones have only full ownership.
+// wording.tests says which files are accepted.
+fn expect_only_full(text: Str, plan: Plan, is_marked: fn(Person) -> Bool) {
+  reading = reader.read(text) catch _ { return }
+  holders = plans.holders(plan)
+  expect reading.register.holders.map((_, holder) => holder.name)
+    == holders.map(who => "{who.shown}")
+  for at, stake in Ownership(reading).stakes {
+    if is_marked(holders[at]) {
+      expect cells(stake) == "{plans.share_of(plan, holders[at], :usufruct)} 0 0"
+    }
+  }
+}
+
+test "a share that's marked PP is never anything but full ownership" (plan: Plan) {
+  text = plans.written(plan)
+  expect_only_full(text.replace("Odile", "PP Odile"), plan, who => who is :odile)
+  expect_only_full("PP {text}", plan, _ => true)
 }

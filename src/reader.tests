@@ -33,6 +33,8 @@ table Slip      | written: Str {
   over_zero     | "; 1/0 Restez;"
   split_twice   | `; {US {US A; NP B}; NP C};`
   bare_portions | `; {US reste A; NP reste B};`
+  full_in_split | `; {US (PP A); NP B};`
+  split_in_full | `; PP ({US A; NP B});`
 }
 
 test "every ambiguous group is listed after a syntax error, and no other" (

@@ -104,13 +104,17 @@ table Preposition  | written: Str {
   upper_tone_mark  | "A\u{340}"
 }
 
+fn begins_with_person(text: Str) -> Bool {
+  Person.all.any(person => text.starts_with(person.spelling))
+}
+
 data Lead { word: Preposition?, gap: Gap }
 
 // Gives the text's recipients these leads in turn, and compares it with one that has no "à".
 fn expect_prepositions_ignored(text: Str, leads: [Lead; 5]) {
   var worded = "", plain = "", count = 0
   for (at, c) in unicode.char_indices(text) {
-    is_person = Person.all.any(person => text[at..].starts_with(person.spelling))
+    is_person = begins_with_person(text[at..])
     if is_person or c is '(' | '{' {
       lead = leads[count % leads.size]
       count += 1
@@ -132,4 +136,78 @@ test "à before a recipient changes nobody's share" (plan: Plan, leads: [Lead; 5
 
 test "à before a recipient changes no refusal" (draft: Draft, leads: [Lead; 5]) {
   expect_prepositions_ignored(drafts.File(draft).text, leads)
+}
+
+table Casing | written: Str {
+  upper      | "PP"
+  lower      | "pp"
+  title      | "Pp"
+  inverted   | "pP"
+}
+
+data FullMark { casing: Casing, marks: List<Mark>, gap: Gap, preposition: Preposition? }
+
+fn FullMark.written(self) -> Text {
+  ending: Text = if @marks.is_empty() { " " } else { @marks.map(mark => mark.written).join("") }
+  preposition: Text = if @preposition is some(word) { "{word.written} " } else { "" }
+  "{@casing.written}{ending}{@gap.written}{preposition}"
+}
+
+// Where each of a generated file's recipients begins.
+fn recipients(text: Str) -> List<Int> {
+  var starts = List<Int>()
+  for (at, c) in unicode.char_indices(text) {
+    if c is '(' | '{' or begins_with_person(text[at..]) { starts.push(at) }
+  }
+
+  starts
+}
+
+// Whether the recipient that begins here is inside braces, or has any. It goes by counting
+// brackets, where both readers parse.
+fn meets_split(text: Str, start: Int) -> Bool {
+  if text[..start].count("\{") > text[..start].count("}") { return true }
+  var depth = 0
+  for c in text[start..].chars {
+    if c is '{' { return true }
+    if c is '(' { depth += 1 }
+    if c is ')' { depth -= 1 }
+    if depth == 0 { break }
+  }
+
+  false
+}
+
+// Gives these marks in turn to the recipients that meet no split, and compares the text with one
+// that has no PP.
+fn expect_pp_optional(text: Str, marks: [FullMark?; 5]) {
+  var marked: Text = text, plain: Text = text
+  for count, at in reverse recipients(text).filter(start => not meets_split(text, start)) {
+    mark = marks[count % marks.size] else continue
+    marked.insert(at, mark.written())
+    plain.insert(at, mark.gap.written)
+  }
+
+  expect_same_answers(marked, plain)
+}
+
+test "PP away from splits changes no holder and no share" (plan: Plan, marks: [FullMark?; 5]) {
+  expect_pp_optional(plans.file_text(plan), marks)
+}
+
+test "PP away from splits changes no refusal" (draft: Draft, marks: [FullMark?; 5]) {
+  expect_pp_optional(drafts.File(draft).text, marks)
+}
+
+test "PP that meets a split is refused by both readers" (
+  first: Plan,
+  sides: [Plan; 2],
+  place: u16,
+  mark: FullMark,
+) {
+  var text = plans.written(:equal(first, [:split(sides[0], sides[1])]))
+  starts = recipients(text).filter(start => meets_split(text, start))
+  text.insert(starts[Int(place) % starts.size], mark.written())
+  expect new_answer(text) is [reason] and reason.contains("marked PP")
+  expect Old.read(text) fails old.Refused(refusal) and refusal.reason.contains("marked PP")
 }
