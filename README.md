@@ -13,7 +13,7 @@ Build it with Python 3.11 or later and a C compiler installed, and ship all of o
     out/shares examples/varenne.txt --price 325000,50 --age "Odile Varenne=74"
 
 `--rewrite` saves the rewritten file, if everything agrees and the name is free. It has no comments,
-no marks after keywords and no `à` before recipients, and its fractions are in lowest terms.
+no marks after keywords and no `PP` or `à` before recipients, and its fractions are in lowest terms.
 
 | Exit code | Meaning |
 |-|-|
@@ -41,11 +41,17 @@ person, to a group in parentheses or to a split in braces.
 | `reste X` | What this group's fractions leave over. A second one in the group is ambiguous. |
 | `(X; Y; Z)` | Equal shares. No entry in such a group may have a fraction or `reste`. |
 | `{US X; NP Y}` | The usufruct to X, and the bare ownership (*nue-propriété*) to Y. Outside braces, a share is of both. Neither X nor Y can hold another split. |
+| `PP X` | Full ownership (*pleine propriété*), which is both rights, to a person or to everybody in parentheses. It's optional, and comes after any fraction or `reste` and before any `à`, as in `reste PP à (Marc; Léa)`. |
 | `à X` | The same as X, before any person, parenthesis or brace, as in `reste à Odile`. |
 | `# …` | A comment, to the end of the line. |
 
-Periods and hyphens directly after `reste`, `US` or `NP` are ignored, with or without a space after
-them, so `{US. Odile; NP.Marc}` is a split. `Restem`, `N.P. Martin` and `Jean-Reste` are names.
+Periods and hyphens directly after `reste`, `US`, `NP` or `PP` are ignored, with or without a space
+after them, so `{US. Odile; NP.Marc}` is a split. `Restem`, `N.P. Martin`, `P.P. Martin`, `Jean-Reste`
+and `Jean-PP` are names.
+
+A share can't be both marked `PP` and split. So `PP` anywhere inside braces is a syntax error, and so
+are braces anywhere in what `PP` marks. For `PP (Marc; {US Odile; NP Léa})`, write
+`(PP Marc; {US Odile; NP Léa})`.
 
 `à` may be a capital, and may stand only once, since a name can't begin with it. Later in a name, as
 in `Thomas à Kempis`, it's part of the name. **Any other word beside a name is part of it,** even an
@@ -172,6 +178,8 @@ shares.
 
 **Only tested:**
 - Parsing, including the marks after keywords, and that `à` changes nobody's share.
+- That a share marked `PP` is only ever full ownership, that `PP` never makes a second holder, and
+  that it's refused where it meets a split.
 - Which spellings are one person or look alike, which names a refusal lists, and the name and place
   of each holder in the report.
 - Reading a price and an age, whose age it is, and which ages are wrong or missing.
@@ -189,7 +197,7 @@ and each equation in their reports is worked out again. Generated faulty files a
 model of the refusal (src/drafts.tests), and damaged files against the old reader. The whole command
 is also run on old code that swaps the two rights, or gets a share slightly wrong. Both readers are
 tried on generated ways of typing a name (src/notation.tests), on generated files with and without
-`à` and marks after keywords (src/wording.tests), and on all of Unicode's line breaks and invisible
-characters. Both of a price's sections are compared with a model's, for generated files, prices and
-ages (src/sales.tests). The built program is run on files of 100,000 holders, with and without a price
-(test/run.sh).
+`à`, `PP` and marks after keywords (src/wording.tests), and on all of Unicode's line breaks and
+invisible characters. Both of a price's sections are compared with a model's, for generated files,
+prices and ages (src/sales.tests). The built program is run on files of 100,000 holders, with and
+without a price (test/run.sh, test/marked.sh).
