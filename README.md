@@ -140,37 +140,47 @@ age. A refused file exits with 1, whoever has an age.
 
 ## What's proved, checked and tested
 
-**Proved.** The proofs begin at what the parser makes of the file that the command line names, and
-end at what the command prints, saves and exits with.
+**Proved.** The proofs begin once the file's text has been parsed into groups, fractions and names,
+and end at what the command prints, saves and exits with. Every rule below relies on three jobs that
+are only tested: parsing, telling which spellings are one person or look alike, and putting the right
+name on each holder's row.
+
+The shares:
 - Each person's share of each right is exactly what the shorthand gives them, summed over all the
   branches that name them. Neither right is ever counted as the other.
 - The shares of each right total exactly one. This follows from every group adding up, and doesn't
   rest on a check of the answer.
+- The report begins with a table of those shares, under the right headings. The arithmetic that's
+  printed below it is only tested.
+
+Refusals:
 - A file that can be read is refused exactly when it can't be parsed, two of its names look alike,
   or some group has two remainders, mixes equal shares with others, or doesn't add up to one. The
   command then prints no shares, and exits with 1.
-- No report has two holders who look alike. Which spellings look alike is only tested.
+- No report has two holders who look alike.
 - If a file parses and any group has two or more remainders, standard error says "ambiguous",
-  whatever else is wrong with that group, any other or the names.
-- The report begins with a table whose cells are each holder's two shares, in digits, under the
-  right headings. The products and sums that are kept for the rest of the report are exact.
-- A comparison says "same shares" only if the other reading has the same people, each with the same
-  share of each right. The exit code is 0, and the rewritten file is saved, only if both say so.
-  Each verdict is listed under its own comparison.
+  whatever else is wrong with the file.
+
+Comparing and saving:
+- Each comparison says "same shares" only if its reading has the same people, each with the same
+  share of each right. That can't catch a mistake that both readers make.
+- The exit code is 0, and the rewritten file is saved, only if both comparisons say "same shares".
 - A run with `--rewrite` that exits with 0 has saved the text that was compared, under that name.
 - The only way that the command writes a file is a library call that refuses a name that's taken.
-- With a price, the parts total exactly one, and the euros add up to exactly the price. Each amount
-  is less than a cent from its holder's part of the price. What each part comes to is only tested.
+
+With a price:
+- The parts total exactly one, and the euros add up to exactly the price. Each amount is less than a
+  cent from its holder's part of the price. That each person has the right part is only tested.
 - A holder's full ownership plus usufruct only is their usufruct in the first table, and likewise for
-  bare ownership. Those two columns are found by taking full ownership away, whose size is only
-  tested.
-- The price's table has those shares, parts and euros, in digits, under the right headings and in the
-  first table's order and spelling.
-- Without a price, the report has no more sections. A run that stops for whose ages were given prints
-  no report and saves nothing.
+  bare ownership. How much of it is full ownership is only tested.
+- The price's table has those shares, parts and euros, under the right headings and in the first
+  table's order and spelling.
+- A run that stops because an age is missing, repeated or for somebody who isn't in the file prints
+  no report and saves nothing. Finding those mistakes is only tested.
+- Without `--price`, the price's two sections are left out.
 
 The proofs are about runs that finish, and take Stet's own libraries on trust. Working out a parsed
-file's shares is also proved not to panic, unless the stack runs out or the check below fails.
+file's shares is also proved not to crash, unless the stack runs out or the first check below fails.
 
 **Checked on every run:** reducing a fraction doesn't change its value. With a price, nobody's full
 ownership is more than either of their shares, and a split's usufructs are worth no more than their
