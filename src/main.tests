@@ -945,3 +945,68 @@ test "a split under PP refuses the file, and doesn't hide two remainders" with s
     "line 1: ambiguous: this group's remainder is claimed on line 1 and on line 3",
   ])
 }
+
+const joined = "a fraction is digits alone, with no letter joined to it"
+
+test "a letter that's joined to a fraction refuses the file" with scenarios {
+  (text, column) = each(
+    ("1/8ème Odile; 3/8 Marc; reste Odile", 4),
+    ("1/1O Odile; reste Marc", 4),
+    ("250/1000èmes Odile; reste Marc", 9),
+    ("1/2Odile; reste Marc", 4),
+    ("1/2à Odile; reste Marc", 4),
+    ("1/2PP Odile; reste Marc", 4),
+  )
+  expect_refused("{text}\n", ["line 1, column {column}: {joined}"])
+  with_file("{text}\n", () => {
+    ran = run_command("in --price 1000")
+    expect ran.exit_code == 1 and ran == run_command("in")
+  })
+}
+
+test "a letter that's joined to a fraction doesn't hide two remainders" with scenarios {
+  expect_refused("1/8ᵉ Odile;\nreste Marc;\nreste Léa\n", [
+    "line 1, column 4: {joined}",
+    "line 1: ambiguous: this group's remainder is claimed on line 2 and on line 3",
+  ])
+}
+
+const unspaced_report = """
+  Holder  Usufruct  Bare ownership
+  Marc    1/4       1/2
+  Léa     1/4       1/4
+  Odile   1/2       1/4
+
+  Usufruct
+    Marc
+      line 1: 1/2 × 1/2 (equal) = 1/4
+    Léa
+      line 1: 1/2 × 1/2 (equal) = 1/4
+    Odile
+      line 2: 1/4
+      line 4: 1/4
+      sum: 1/4 + 1/4 = 1/2
+    total: 1/4 + 1/4 + 1/2 = 1
+
+  Bare ownership
+    Marc
+      line 1: 1/2 × 1/2 (equal) = 1/4
+      line 2: 1/4
+      sum: 1/4 + 1/4 = 1/2
+    Léa
+      line 1: 1/2 × 1/2 (equal) = 1/4
+    Odile
+      line 4: 1/4
+    total: 1/2 + 1/4 + 1/4 = 1
+
+  Comparison
+    old reader: same shares
+    rewritten file: same shares
+
+  """
+
+test "a bracket or a comment may follow a fraction directly" with scenarios {
+  with_file("1/2(Marc; Léa);\n1/4\{US Odile; NP Marc};\n1/4# un quart\nOdile\n", () => {
+    expect run_command("in") == CommandResult { stdout: unspaced_report }
+  })
+}
