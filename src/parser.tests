@@ -101,6 +101,18 @@ test "two entries never run together as one name" {
   expect read("A # note\u{2028}; B") == "1:9 expected ';' or the end of the file"
 }
 
+test "no character that touches a fraction is part of a name" {
+  for code in 0..=0x10ffff {
+    c = Char.of(u32(code)) else continue
+    found = read("1/2{c}Odile")
+    if unicode.is_letter(c) {
+      expect found == "1:4 a fraction is digits alone, with no letter joined to it"
+    } else if found.starts_with("[") {
+      expect found.starts_with("[1/2 Odile@")
+    }
+  }
+}
+
 test "a comment ends at a word processor's line break or page break" {
   expect read("A; # note{each("\u{b}", "\u{c}")}B;\nC") == `1:10 expected a name, '(' or '{'`
 }

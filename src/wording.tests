@@ -211,3 +211,59 @@ test "PP that meets a split is refused by both readers" (
   expect new_answer(text) is [reason] and reason.contains("marked PP")
   expect Old.read(text) fails old.Refused(refusal) and refusal.reason.contains("marked PP")
 }
+
+// Where each of a generated file's fractions ends.
+fn fraction_ends(text: Str) -> List<Int> {
+  var ends = List<Int>()
+  for at in 1..text.size {
+    if text.bytes[at - 1].is_digit() and text.bytes[at] == ' ' { ends.push(at) }
+  }
+
+  ends
+}
+
+// These begin with each kind of letter, and some would mean something after a space.
+table Suffix  | written: Str {
+  ordinal     | "ème"
+  decomposed  | "e\u{300}mes"
+  superscript | "ᵉ"
+  masculine   | "º"
+  for_zero    | "O"
+  title_case  | "ǅ"
+  invisible   | "\u{3164}"
+  preposition | "à"
+  full        | "PP"
+  usufruct    | "US"
+}
+
+test "letters joined to any fraction are refused there, and hide no remainder" (
+  draft: Draft,
+  place: u16,
+  suffix: Suffix,
+  is_spaced: Bool,
+) {
+  file = drafts.File(:group(drafts.Item { mark: :stated(12), draft }, []))
+  ends = fraction_ends(file.text)
+  at = ends[Int(place) % ends.size]
+  (before, after) = (file.text[..at], file.text[at + 1..])
+  text = "{before}{suffix.written}{if is_spaced { " " } else { "" }}{after}"
+
+  lines = before.split('\n').list()
+  position = "line {lines.size}, column {lines[lines.size - 1].char_count() + 1}"
+  reasons = ["{position}: a fraction is digits alone, with no letter joined to it"]
+    + file.reasons.filter(reason => reason.contains(": ambiguous: "))
+  expect reader.read(text) fails reader.Refused(refusal) and refusal.reasons == reasons
+  expect old_answer(text) == []
+}
+
+test "a bracket, a comment or a new line needs no space after a fraction" (plan: Plan, gap: Gap) {
+  text = plans.file_text(plan)
+  var tight = copy text, spaced = copy text
+  for at in reverse fraction_ends(text) {
+    if gap is :nothing and begins_with_person(text[at + 1..]) { continue }
+    tight = "{tight[..at]}{gap.written}{tight[at + 1..]}"
+    spaced.insert(at + 1, gap.written)
+  }
+
+  expect_same_answers(tight, spaced)
+}

@@ -2,6 +2,7 @@
 """Tests the old Python code by itself."""
 import pathlib
 import sys
+import unicodedata
 import unittest
 
 sys.dont_write_bytecode = True
@@ -9,6 +10,9 @@ sys.path.insert(0, str(pathlib.Path(__file__).resolve().parent.parent / "legacy"
 
 from old_reader import Refused, parse, shares
 from old_writer import write
+
+# All that Unicode has given a meaning.
+CHARACTERS = [c for c in map(chr, range(0x110000)) if unicodedata.category(c) not in ("Cn", "Co", "Cs")]
 
 
 def read(text):
@@ -57,6 +61,16 @@ class Reader(unittest.TestCase):
         for text in ["{US PP A; NP B}", "{US A; NP (B; (PP C))}", "PP {US A; NP B}", "PP (A; ({US B; NP C}))"]:
             with self.subTest(text), self.assertRaisesRegex(Refused, "marked PP"):
                 read(text)
+
+    def test_no_character_that_touches_a_fraction_is_part_of_a_name(self):
+        def is_read(c):
+            try:
+                parse(f"1/2{c}Odile")
+            except Refused:
+                return False
+            return True
+
+        self.assertEqual("".join(filter(is_read, CHARACTERS)), "\t\n\r \u00a0\u202f")
 
     def test_comments_and_line_ends(self):
         self.assertEqual(read("\ufeff# reste\r\nA\u00a0; # C;\rB"), ["A 1/2 1/2", "B 1/2 1/2"])
