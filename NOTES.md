@@ -22,6 +22,7 @@
     for bare ownership.
 11. No report shows a share that I marked `PP` as anything but full ownership.
 12. `PP` never makes two holders out of one person.
+13. No letter that's joined to a fraction ever ends up in a holder's name.
 
 ## Other rules
 - A name is one or more words on one line. A word begins with a letter, and may also have accents,
@@ -38,6 +39,7 @@
   first spelling that's met that way.
 - A share is always written as a fraction, such as `1/1`. `0/1` is allowed, and there's no limit on
   the digits. The report shows fractions in lowest terms.
+- `1/0ème` is refused for dividing by zero, since that's the first of its two mistakes.
 - A remainder of 0 is allowed, and its holder is listed with a share of 0.
 - Every group balances by itself. One that gives out too much can't make up for another.
 - The rewritten file is what the old writer makes of the old reader's parse. It's saved with a new

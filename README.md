@@ -45,6 +45,11 @@ person, to a group in parentheses or to a split in braces.
 | `à X` | The same as X, before any person, parenthesis or brace, as in `reste à Odile`. |
 | `# …` | A comment, to the end of the line. |
 
+A fraction is digits alone. Any letter directly after its last digit is a syntax error, as in
+`1/8ème Odile`, `1/2à Odile` or `1/1O Odile` with the letter O for a zero. An opening parenthesis or
+brace, a comment or a new line may follow directly. **After a space, the word is part of the name,** so
+`1/8 ème Odile` goes to somebody called "ème Odile".
+
 Periods and hyphens directly after `reste`, `US`, `NP` or `PP` are ignored, with or without a space
 after them, so `{US. Odile; NP.Marc}` is a split. `Restem`, `N.P. Martin`, `P.P. Martin`, `Jean-Reste`
 and `Jean-PP` are names.
@@ -188,6 +193,7 @@ shares.
 
 **Only tested:**
 - Parsing, including the marks after keywords, and that `à` changes nobody's share.
+- That a letter joined to a fraction refuses the file, and so is never part of a name.
 - That a share marked `PP` is only ever full ownership, that `PP` never makes a second holder, and
   that it's refused where it meets a split.
 - Which spellings are one person or look alike, which names a refusal lists, and the name and place

@@ -67,6 +67,8 @@ def tokenize(text):
             numerator, denominator = map(int, value.split("/"))
             if denominator == 0:
                 raise Refused(f"line {line}: division by zero")
+            if match.string[match.end():match.end() + 1].isalpha():
+                raise Refused(f"line {line}: a letter is joined to a fraction")
             tokens.append(Token("fraction", Fraction(numerator, denominator), line))
         elif kind == "line_end":
             line += value == "\n"

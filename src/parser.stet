@@ -103,6 +103,10 @@ fn Parser.portion(edit self) -> Portion {
   if not @input.eat("/") { fail @expected("'/'") }
   denominator = @number()
   if denominator.is_zero() { fail @input.error_at(start, "this fraction divides by zero") }
+  if @input.peek() is some(next) and unicode.is_letter(next) {
+    fail @input.error("a fraction is digits alone, with no letter joined to it")
+  }
+
   :stated(Fraction(numerator, denominator))
 }
 

@@ -83,6 +83,7 @@ test "a mistake is reported where it is" {
   expect read("(A; B;)") == `1:7 expected a name, '(' or '{'`
   expect read("-1/2 A") == `1:1 expected a name, '(' or '{'`
   expect read("A;\n 1/0 B") == "2:2 this fraction divides by zero"
+  expect read("1/0ème A") == "1:1 this fraction divides by zero"
   expect read("0.5 A") == "1:2 expected '/'"
   expect read("1/ A") == "1:3 expected a number"
   expect read("(Léa, B)") == "1:5 expected ';' or ')'"
