@@ -1010,3 +1010,74 @@ test "a bracket or a comment may follow a fraction directly" with scenarios {
     expect run_command("in") == CommandResult { stdout: unspaced_report }
   })
 }
+
+test "a name with ı is the same person in capitals" with scenarios {
+  stdout = odile_report
+    .replace("Holder  ", "Holder       ")
+    .replace("Odile   3/4", "Ayşe Yıldız  3/4")
+    .replace("Marc    1/4", "Marc         1/4")
+    .replace("Odile", "Ayşe Yıldız")
+  with_file("1/4 Ayşe Yıldız;\n1/4 Marc;\nreste Ayşe YILDIZ\n", () => {
+    expect run_command("in") == CommandResult { stdout }
+    expect run_command("in --price 1000").stdout.contains("3/4   750.00\nMarc ")
+  })
+}
+
+const yildiz_report = """
+  Holder       Usufruct  Bare ownership
+  Ayşe Yıldız  1         1/3
+  Marc         0         1/3
+  Léa          0         1/3
+
+  Remainders
+    line 2: 1 - 1/3 = 2/3
+
+  Usufruct
+    Ayşe Yıldız
+      line 1: 1/3
+      line 2: 2/3 (remainder)
+      sum: 1/3 + 2/3 = 1
+    total: 1
+
+  Bare ownership
+    Ayşe Yıldız
+      line 1: 1/3
+    Marc
+      line 2: 2/3 (remainder) × 1/2 (equal) = 1/3
+    Léa
+      line 2: 2/3 (remainder) × 1/2 (equal) = 1/3
+    total: 1/3 + 1/3 + 1/3 = 1
+
+  Price: 1000.00
+  Holder       Full ownership  Usufruct only  Bare only  Part  Euros
+  Ayşe Yıldız  1/3             2/3            0          8/15  533.34
+  Marc         0               0              1/3        7/30  233.33
+  Léa          0               0              1/3        7/30  233.33
+  Rounded up: Ayşe Yıldız
+
+  Valuation
+    split on line 2
+      Ayşe Yıldız: 2/3 × 30% (age 74) = 1/5
+      left: 2/3 - 1/5 = 7/15
+      Marc: 1/2 × 7/15 = 7/30
+      Léa: 1/2 × 7/15 = 7/30
+    sum for Ayşe Yıldız: 1/3 + 1/5 = 8/15
+
+  Comparison
+    old reader: same shares
+    rewritten file: same shares
+
+  """
+
+test "ı, i and I are one letter, in the file and in an age" with scenarios {
+  with_file("1/3 Ayşe Yıldız;\nreste \{US Ayşe Yildiz; NP (Marc; Léa)}\n", () => {
+    expect run_command("in --price 1000 --age 'AYŞE YILDIZ=74'")
+      == CommandResult { stdout: yildiz_report }
+  })
+}
+
+test "a name with ı looks like its capitals without their accents" with scenarios {
+  expect_refused("Işık;\nMarc;\nISIK\n", [
+    "line 1: these names may be one person: Işık (line 1), ISIK (line 3)",
+  ])
+}
