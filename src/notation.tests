@@ -18,6 +18,8 @@ table Word   | written: Str | letters: Str {
   oe_apart   | "Boeuf"      | "boeuf"
   ae_joined  | "Lǽa"        | "laea"
   ae_apart   | "Laea"       | "laea"
+  dotless    | "Işık"       | "isik"
+  dotted     | "İşik"       | "isik"
 }
 
 type Joint = nothing | space | period | hyphen | apostrophe
@@ -81,6 +83,32 @@ test "a name that's typed outside the file is the same person" (typings: List<(P
   holders = reader.read(typed_name(typings.map(((piece, _)) => piece))).register.holders
   retyped = typings.map(((piece, style)) => Piece { ..piece, style })
   expect holders.has(parser.typed_name(typed_name(retyped)).key)
+}
+
+// Every letter that has another case, alone and with each accent.
+fn cased_spellings() -> List<Text> {
+  var spellings = List<Text>()
+  for code in 0..=0x10ffff {
+    letter = "{Char.of(u32(code)) else continue}"
+    if unicode.upper(letter) == letter and unicode.lower(letter) == letter { continue }
+    spellings.push(letter)
+    for accent in 0x300..=0x36f {
+      spellings.push("{letter}{Char.of(u32(accent)) else continue}")
+    }
+  }
+
+  spellings
+}
+
+test "any name is the same person in capitals, with its accents kept" {
+  for spelling in cased_spellings() {
+    // Without `nfd`, an accent that's typed after ᾳ would move to the second letter of ΑΙ.
+    capitals = unicode.upper(unicode.nfd(spelling))
+    expect Name(capitals).key == Name(spelling).key
+
+    // Even then the file is refused, and has no second holder.
+    expect likeness(Name(unicode.upper(spelling)).key) == likeness(Name(spelling).key)
+  }
 }
 
 fn reasons(text: Str) -> List<Text> {

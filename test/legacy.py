@@ -29,6 +29,12 @@ class Reader(unittest.TestCase):
     def test_one_person_in_several_spellings(self):
         self.assertEqual(read("Léa d’Arc; LE\u0301A  D'ARC; Léah d'Arc"), ["Léa d’Arc 2/3 2/3", "Léah d'Arc 1/3 1/3"])
 
+    def test_any_name_is_the_same_person_in_capitals(self):
+        letters = [c for c in CHARACTERS if c.isalpha() and c.upper() != c.lower()]
+        names = [f"Jo {c}{accent}" for c in letters for accent in ["", "\u0301", "\u0307", "\u0327"]]
+        apart = [name for name in names if len(read(f"{name}; {unicodedata.normalize('NFD', name).upper()}")) > 1]
+        self.assertEqual(apart, [])
+
     def test_names_that_look_alike_are_refused(self):
         with self.assertRaisesRegex(Refused, "one person: Léa d’Arc, Lea d'Arc$"):
             read("Léa d’Arc; LE\u0301A  D'ARC; Lea d'Arc")
