@@ -23,6 +23,7 @@
 11. No report shows a share that I marked `PP` as anything but full ownership.
 12. `PP` never makes two holders out of one person.
 13. No letter that's joined to a fraction ever ends up in a holder's name.
+14. Typing a name in capitals, with its accents kept, never makes a second holder.
 
 ## Other rules
 - A name is one or more words on one line. A word begins with a letter, and may also have accents,

@@ -82,12 +82,13 @@ The arithmetic follows, as in Marc's bare ownership:
 
 Spellings are **one person**, whose shares are summed, if they differ only in case, a curly
 apostrophe, how an accent is encoded, the number of spaces between words, or a space after a period,
-a hyphen or an apostrophe. Weiß and Weiss are one person, since both are WEISS in capitals.
-Namesakes need different names.
+a hyphen or an apostrophe. Weiß and Weiss are one person, since both are WEISS in capitals, and so
+are Yıldız, Yildiz and YILDIZ. Namesakes need different names.
 
 Two other names **look alike** if they'd be one person with all accents, cedillas, spaces, periods,
 hyphens and apostrophes dropped, and œ and æ read as oe and ae. Lebœuf and LEBOEUF look alike, and so
-do Jean-Luc and Jean Luc. The file can't settle whether they're one person, so it's refused:
+do Jean-Luc and Jean Luc, and Işık and ISIK. İ is an I with an accent, so İpek and IPEK look alike
+too. The file can't settle whether they're one person, so it's refused:
 
     shares: refused: line 1: these names may be one person: Léa Roux (line 1), LEA ROUX (line 3)
 

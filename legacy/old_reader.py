@@ -154,7 +154,8 @@ def fractions_of(group):
 
 
 def name_key(name):
-    folded = unicodedata.normalize("NFC", unicodedata.normalize("NFD", name).casefold())
+    dotted = name.replace("ı", "i")  # casefold keeps these apart, though both are I in capitals.
+    folded = unicodedata.normalize("NFC", unicodedata.normalize("NFD", dotted).casefold())
     return re.sub(r"([.'-]) ", r"\1", re.sub("[’\u02bc]", "'", folded))
 
 

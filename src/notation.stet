@@ -9,7 +9,8 @@ pub data Name {
 
 // The text has one space between its words.
 pub fn Name.new(text: Str) -> Name {
-  var key = unicode.name_key(text).replace("’", "'").replace("\u{2bc}", "'")
+  // name_key keeps ı apart from i, though both are I in capitals.
+  var key = unicode.name_key(text.replace("ı", "i")).replace("’", "'").replace("\u{2bc}", "'")
   for mark in [".", "-", "'"] { key = key.replace("{mark} ", mark) }
   Name { text, key }
 }

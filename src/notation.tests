@@ -144,6 +144,7 @@ test "names look alike despite spaces, marks and joined letters, even with no sh
       "Marc; Marc.",
       "Weiß; Weis S.",
       "İpek; Ipek",
+      "İpek; IPEK",
       "1/1 Léa; 0/1 Lèa",
     )
   )
