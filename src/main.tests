@@ -772,6 +772,22 @@ test "a malformed option is named, before the file is read" with scenarios {
   })
 }
 
+test "a second price or rewrite is named, before the file is read" with scenarios {
+  (options, name) = each(
+    ("--price 1000 --price 2000", "--price"),
+    ("--price 1000 --price 1000", "--price"),
+    ("--price=1000 --rewrite a --age Odile=74 --price 2000", "--price"),
+    ("--rewrite a --rewrite b", "--rewrite"),
+    ("--rewrite a --price 1000 --rewrite=a", "--rewrite"),
+  )
+  with_file(each("Odile; Marc\n", "1/2 Odile"), () => {
+    ran = run_command("{each("in", "missing")} {options}")
+    expect ran.exit_code == 2 and ran.stdout == ""
+    expect ran.stderr.starts_with("shares: {name} was given twice")
+    expect read_file("a") is none and read_file("b") is none
+  })
+}
+
 test "a refused file exits with 1, whoever has an age" with scenarios {
   with_file("reste \{US Odile; NP Marc};\nreste Léa\n", () => {
     ran = run_command("in --price 1000 {each("--age Paul=50", "--age Léa=1 --age Léa=2", "")}")
