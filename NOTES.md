@@ -24,6 +24,7 @@
 12. `PP` never makes two holders out of one person.
 13. No letter that's joined to a fraction ever ends up in a holder's name.
 14. Typing a name in capitals, with its accents kept, never makes a second holder.
+15. No price that I give is ever silently ignored.
 
 ## Other rules
 - A name is one or more words on one line. A word begins with a letter, and may also have accents,
@@ -61,7 +62,7 @@
 - A name with a letter that's too new for the Python in use is read, but the old reader refuses it,
   so the exit code is 3.
 - A price has at least one digit before its decimals, and no sign, spaces or thousands separators. It
-  may be 0. Of two `--price` options, the last counts.
+  may be 0.
 - An age is digits alone. The name before it may have spaces around it, but no `à` or `PP`.
 - Two ages for one person are an error even if they're equal, or aren't needed.
 - A malformed price or age, or `--age` without `--price`, exits with 2 before the file is read, like

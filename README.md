@@ -15,6 +15,9 @@ Build it with Python 3.11 or later and a C compiler installed, and ship all of o
 `--rewrite` saves the rewritten file, if everything agrees and the name is free. It has no comments,
 no marks after keywords and no `PP` or `à` before recipients, and its fractions are in lowest terms.
 
+Giving `--price` or `--rewrite` twice, even with the same value, is a wrong command line. The option
+is named on standard error, and nothing is read, printed or saved.
+
 | Exit code | Meaning |
 |-|-|
 | 0 | The file is accepted, and both comparisons agree. |
@@ -200,6 +203,7 @@ shares.
 - Which spellings are one person or look alike, which names a refusal lists, and the name and place
   of each holder in the report.
 - Reading a price and an age, whose age it is, and which ages are wrong or missing.
+- That a second `--price` or `--rewrite` is refused.
 - What counts as full ownership, the rates, each person's values, and who gets the leftover cents.
 - Finding two remainders in a file that also has a syntax error.
 - That fractions are in lowest terms, and so that equal shares are never reported as different.

@@ -159,7 +159,7 @@ fn main() -> u8 {
   claim after io.read_text(_, _) returned _ { answer called }
   claim never uses Stdout except [answer, cli.read, cli.report]
 
-  options = cli.read<Options>("shares") catch e { return cli.report(e) }
+  options = cli.read<Options>("shares", reject_repeats: true) catch e { return cli.report(e) }
   outcome = answer(
     io.read_text(options.file.path()),
     options.rewrite,
