@@ -1,3 +1,5 @@
+import ./exact { Exact }
+
 fn over(numerator: u64, denominator: u64) -> Fraction {
   if denominator == 0 { panic("a test divides by zero") }
   Fraction(Nat.from_u64(numerator), Nat.from_u64(denominator))
@@ -24,4 +26,40 @@ test "a fraction too small for a float or an Int still counts" {
 test "equal values are equal fractions" (numerator: u16, denominator: u16, factor: u16) {
   (n, d, k) = (u64(numerator), u64(denominator) + 1, u64(factor) + 1)
   expect over(n * k, d * k) == over(n, d)
+}
+
+// There are few of these, so that terms often share a factor, or a power of one.
+table Factor | number: u64 {
+  two        | 2
+  three      | 3
+  five       | 5
+  huge       | (1 << 61) - 1
+}
+
+data Term { top: u8, above: List<Factor>, below: List<Factor> }
+
+fn product(first: u64, factors: [Factor]) -> Nat {
+  var found = Nat.from_u64(first)
+  for factor in factors { found = found.mul(Nat.from_u64(factor.number)) }
+  found
+}
+
+test "a sum is exact, and in lowest terms" (terms: List<Term>) {
+  given =
+    terms.map(term => Exact { top: product(term.top, term.above), bottom: product(1, term.below) })
+  found = sum(given.map(term => Fraction(term.top, term.bottom)))
+  expect "{found}" == "{exact.sum(given)}"
+}
+
+test "every small sum is in lowest terms" {
+  for b in 1..=24 {
+    for d in 1..=24 {
+      for a in 0..=b {
+        for c in 0..=d {
+          expect over(u64(a), u64(b)).add(over(u64(c), u64(d)))
+            == over(u64(a * d + c * b), u64(b * d))
+        }
+      }
+    }
+  }
 }
