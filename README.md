@@ -221,4 +221,5 @@ tried on generated ways of typing a name (src/notation.tests), on generated file
 `à`, `PP` and marks after keywords (src/wording.tests), and on all of Unicode's line breaks and
 invisible characters. Both of a price's sections are compared with a model's, for generated files,
 prices and ages (src/sales.tests). The built program is run on files of 100,000 holders, with and
-without a price (test/run.sh, test/marked.sh).
+without a price (test/run.sh, test/marked.sh), and against a time limit on sums of thousands of unlike
+fractions (test/long_sums.sh).

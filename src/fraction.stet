@@ -26,6 +26,7 @@ pub fn Fraction.new(numerator: Nat, denominator: Nat) -> Fraction {
 fn divide_exactly(n: Nat, divisor: Nat) -> Nat {
   claim divisor.value() > 0 and result.value() * divisor.value() == n.value()
 
+  if divisor.to_u64() == 1 { return n }
   division = n.div_rem(divisor) else panic("a gcd is zero")
   if not division.remainder.is_zero() { panic("a gcd isn't a divisor") }
   division.quotient
@@ -81,8 +82,18 @@ pub fn Fraction.min(self, other: Fraction) -> Fraction {
 pub fn Fraction.add(self, other: Fraction) -> Fraction {
   claim same(result.value(), plus(@value(), other.value()))
 
-  numerator = @numerator.mul(other.denominator).add(other.numerator.mul(@denominator))
-  Fraction(numerator, @denominator.mul(other.denominator))
+  if @is_zero() { return other }
+
+  // A gcd of two long numbers is slow, and a running total's numbers can be very long. But both
+  // terms are in lowest terms, so only a factor of both denominators can cancel (Knuth, 4.5.1).
+  shared = @denominator.gcd(other.denominator)
+  (ours, theirs) = (divide_exactly(@denominator, shared), divide_exactly(other.denominator, shared))
+  numerator = @numerator.mul(theirs).add(other.numerator.mul(ours))
+  common = numerator.gcd(shared)
+  Fraction {
+    numerator: divide_exactly(numerator, common),
+    denominator: ours.mul(divide_exactly(other.denominator, common)),
+  }
 }
 
 // Returns none if the difference would be negative.
