@@ -1,10 +1,7 @@
 # Notes
 
 ## Open questions about the spec
-- What should `PP` mean where it meets a split, as in `PP (Marc; {US Odile; NP Léa})` or
-  `{US (PP Odile; Marc); NP Léa}`? Giving those people both rights would break rule 4, and ignoring
-  the `PP` would break rule 11. So for now, `PP` anywhere inside braces is a syntax error, and so are
-  braces anywhere in what `PP` marks, even if their share is 0 or both sides name the same people.
+None.
 
 ## Rules that must always hold
 1. Usufruct and bare ownership each total exactly one, or the file is refused.
@@ -32,6 +29,7 @@
 - `reste`, `US`, `NP` and `PP` may be in any case, and can't be a word of a name, with or without
   periods or hyphens after them. So `Marc Reste. Roux` is a syntax error.
 - `PP` may be on an earlier line than its recipient. The report gives the line of the name.
+- `PP` that meets a split is a syntax error even if the share is 0, or both sides name the same people.
 - `à` may be on an earlier line than its recipient. It has to be a word by itself, so `À. Roux` and
   `à-Odile` are names.
 - An accent is one of Unicode's marks from U+0300 to U+036F, typed alone or as part of a letter. So ø
@@ -57,6 +55,7 @@
   two remainders, going by the brackets as they're written.
 - A refusal ends with what the old reader makes of the file, which doesn't change the exit code.
 - Brackets may nest 999 deep. A deeper file is refused, to keep within the stack and memory.
+- A file of 100,000 holders takes well under a minute, even if one of them has 9,999 unlike fractions.
 - If `--rewrite` can't save, the report is still printed, and the exit code is 2.
 - If the report can't be printed in full, as after `| head`, nothing is saved, and the exit code is 2.
 - A name with a letter that's too new for the Python in use is read, but the old reader refuses it,

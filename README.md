@@ -200,8 +200,8 @@ shares.
 - That a letter joined to a fraction refuses the file, and so is never part of a name.
 - That a share marked `PP` is only ever full ownership, that `PP` never makes a second holder, and
   that it's refused where it meets a split.
-- Which spellings are one person or look alike, which names a refusal lists, and the name and place
-  of each holder in the report.
+- Which spellings are one person or look alike, including a name and its capitals, which names a
+  refusal lists, and the name and place of each holder in the report.
 - Reading a price and an age, whose age it is, and which ages are wrong or missing.
 - That a second `--price` or `--rewrite` is refused.
 - What counts as full ownership, the rates, each person's values, and who gets the leftover cents.
@@ -218,8 +218,9 @@ and each equation in their reports is worked out again. Generated faulty files a
 model of the refusal (src/drafts.tests), and damaged files against the old reader. The whole command
 is also run on old code that swaps the two rights, or gets a share slightly wrong. Both readers are
 tried on generated ways of typing a name (src/notation.tests), on generated files with and without
-`à`, `PP` and marks after keywords (src/wording.tests), and on all of Unicode's line breaks and
-invisible characters. Both of a price's sections are compared with a model's, for generated files,
-prices and ages (src/sales.tests). The built program is run on files of 100,000 holders, with and
-without a price (test/run.sh, test/marked.sh), and against a time limit on sums of thousands of unlike
-fractions (test/long_sums.sh).
+`à`, `PP` and marks after keywords (src/wording.tests), on all of Unicode's line breaks and invisible
+characters, on every character directly after a fraction, and on every letter beside its capital.
+Both of a price's sections are compared with a model's, for generated files, prices and ages
+(src/sales.tests). The built program is run on files of 100,000 holders, with and without a price
+(test/run.sh, test/marked.sh), and against a time limit on sums of thousands of unlike fractions
+(test/long_sums.sh).
