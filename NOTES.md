@@ -56,6 +56,7 @@ None.
 - A refusal ends with what the old reader makes of the file, which doesn't change the exit code.
 - Brackets may nest 999 deep. A deeper file is refused, to keep within the stack and memory.
 - A file of 100,000 holders takes well under a minute, even if one of them has 9,999 unlike fractions.
+  It takes longer if many of the holders have shares with thousands of digits.
 - If `--rewrite` can't save, the report is still printed, and the exit code is 2.
 - If the report can't be printed in full, as after `| head`, nothing is saved, and the exit code is 2.
 - A name with a letter that's too new for the Python in use is read, but the old reader refuses it,
