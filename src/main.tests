@@ -15,6 +15,19 @@ fn with_file(text: Str, scene: fn()) {
   scenarios.run(main, autostart: false, files: [("in", text)], scene)
 }
 
+// Runs the command on a file that both readers should refuse, and the new one for these reasons.
+fn expect_refused(text: Str, reasons: [Text]) {
+  stderr = reasons.map(reason => "shares: refused: {reason}\n").join("")
+    + "shares: the old reader refuses it too\n"
+  with_file(text, () => {
+    for arguments in ["in", "in --rewrite out"] {
+      expect run_command(arguments) == CommandResult { exit_code: 1, stderr }
+    }
+
+    expect read_file("out") is none
+  })
+}
+
 const varenne = """
   # The Varennes' house.
   1/2 Odile;
@@ -79,47 +92,28 @@ test "a sole owner needs no arithmetic" with scenarios {
 }
 
 test "a refused file prints every reason, and no shares" with scenarios {
-  stderr = """
-    shares: refused: line 1: the fractions in this group add up to 5/6, not 1
-    shares: refused: line 2: ambiguous: this group's remainder is claimed on line 2 and on line 3
-    shares: refused: line 4: this group mixes equal shares with fractions or a remainder
-    shares: the old reader refuses it too
-
-    """
-  with_file("1/2\n(reste A;\nreste B);\n1/3 (1/2 C; D)", () => {
-    expect run_command("in") == CommandResult { exit_code: 1, stderr }
-  })
+  expect_refused("1/2\n(reste A;\nreste B);\n1/3 (1/2 C; D)", [
+    "line 1: the fractions in this group add up to 5/6, not 1",
+    "line 2: ambiguous: this group's remainder is claimed on line 2 and on line 3",
+    "line 4: this group mixes equal shares with fractions or a remainder",
+  ])
 }
 
 test "a generated file with two remainders is called ambiguous" (draft: Ambiguous) with scenarios {
   file = draft.file()
-  stderr = file.reasons.map(reason => "shares: refused: {reason}\n").join("")
-    + "shares: the old reader refuses it too\n"
-  with_file(file.text, () => {
-    expect stderr.contains(": ambiguous: ")
-    expect run_command("in --rewrite out") == CommandResult { exit_code: 1, stderr }
-    expect read_file("out") is none
-  })
+  expect file.reasons.any(reason => reason.contains(": ambiguous: "))
+  expect_refused(file.text, file.reasons)
 }
 
 test "a syntax error refuses the file" with scenarios {
-  stderr = "shares: refused: line 1, column 1: this fraction divides by zero\n"
-    + "shares: the old reader refuses it too\n"
-  with_file("1/0 A", () => {
-    expect run_command("in") == CommandResult { exit_code: 1, stderr }
-  })
+  expect_refused("1/0 A", ["line 1, column 1: this fraction divides by zero"])
 }
 
 test "a syntax error doesn't hide two remainders" with scenarios {
-  stderr = """
-    shares: refused: line 2, column 9: expected a name, '(' or '\{'
-    shares: refused: line 1: ambiguous: this group's remainder is claimed on line 1 and on line 2
-    shares: the old reader refuses it too
-
-    """
-  with_file("reste A;\nreste B;", () => {
-    expect run_command("in") == CommandResult { exit_code: 1, stderr }
-  })
+  expect_refused("reste A;\nreste B;", [
+    `line 2, column 9: expected a name, '(' or '{'`,
+    "line 1: ambiguous: this group's remainder is claimed on line 1 and on line 2",
+  ])
 }
 
 test "a file that can't be read exits with 2" with scenarios {
@@ -348,16 +342,6 @@ test "a crash or a failing disk leaves the whole rewritten file or none"
 
 test "of two runs that save under one name, only one succeeds" with scenarios, Old = FakeOld {} {
   with_file("A", () => check_concurrent("in --rewrite out", "in --rewrite out"))
-}
-
-// Runs the command on a file that both readers should refuse, and the new one for these reasons.
-fn expect_refused(text: Str, reasons: [Str]) {
-  stderr = reasons.map(reason => "shares: refused: {reason}\n").join("")
-    + "shares: the old reader refuses it too\n"
-  with_file(text, () => {
-    expect run_command("in --rewrite out") == CommandResult { exit_code: 1, stderr }
-    expect read_file("out") is none
-  })
 }
 
 test "a period doesn't hide two remainders" with scenarios {
