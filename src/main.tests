@@ -148,24 +148,29 @@ test "a refused file isn't rewritten" with scenarios {
   })
 }
 
-// Stands in for old code that has gone wrong. It reads every file as belonging to one person.
-shared type FakeOld { owner: Text = "A", rewritten: Text = "A" }
+// What the old reader or writer does, whatever file it's given. The reader's answer is the name of
+// a sole owner, and the writer's is the rewritten file.
+type Behavior = answers(Text) | refuses | raises | crashes
+
+fn Behavior.act(self) -> Text {
+  match self {
+    :answers(text) => text
+    :refuses => fail old.Refused { reason: "no" }
+    :raises => fail glue.LibraryError { message: "KeyError" }
+    :crashes => panic("Python's process has ended")
+  }
+}
+
+// Stands in for old code that may have gone wrong. By default, it's right about the file "A".
+shared type FakeOld { reader: Behavior = :answers("A"), writer: Behavior = :answers("A") }
 
 FakeOld is Old {
   fn read(self, _text: Str) -> List<old.Holder> {
-    if @owner == "refuse" { fail old.Refused { reason: "no" } }
-    if @owner == "raise" { fail glue.LibraryError { message: "KeyError" } }
-    if @owner == "crash" { panic("Python's process has ended") }
     all = old.Share { numerator: Nat.from_u64(1), denominator: Nat.from_u64(1) }
-    [old.Holder { name: @owner, usufruct: all, bare_ownership: all }]
+    [old.Holder { name: @reader.act(), usufruct: all, bare_ownership: all }]
   }
 
-  fn rewrite(self, _text: Str) -> Text {
-    if @rewritten == "refuse" { fail old.Refused { reason: "no" } }
-    if @rewritten == "raise" { fail glue.LibraryError { message: "KeyError" } }
-    if @rewritten == "crash" { panic("Python's process has ended") }
-    @rewritten
-  }
+  fn rewrite(self, _text: Str) -> Text { @writer.act() }
 }
 
 fn expect_unconfirmed(fake: FakeOld, findings: [Str]) {
@@ -180,22 +185,28 @@ fn expect_unconfirmed(fake: FakeOld, findings: [Str]) {
 }
 
 test "an old reader that disagrees or fails is reported" with scenarios {
-  (owner, findings) = each(
-    ("B", "DIFFERS: adds B\n  old reader: DIFFERS: leaves out A"),
-    ("refuse", "DIFFERS: refused: no"),
-    ("raise", "NOT COMPARED: KeyError"),
+  (behavior, findings) = each(
+    (Behavior.answers("B"), "DIFFERS: adds B\n  old reader: DIFFERS: leaves out A"),
+    (Behavior.refuses, "DIFFERS: refused: no"),
+    (Behavior.raises, "NOT COMPARED: KeyError"),
   )
-  expect_unconfirmed(FakeOld { owner }, ["old reader: {findings}", "rewritten file: same shares"])
+  expect_unconfirmed(FakeOld { reader: behavior }, [
+    "old reader: {findings}",
+    "rewritten file: same shares",
+  ])
 }
 
 test "a rewritten file that disagrees or fails is reported" with scenarios {
-  (rewritten, finding) = each(
-    ("1/1 A; reste B", "DIFFERS: adds B"),
-    ("1/2 A", "DIFFERS: refused: line 1: the fractions in this group add up to 1/2, not 1"),
-    ("refuse", "DIFFERS: refused: no"),
-    ("raise", "NOT COMPARED: KeyError"),
+  (behavior, finding) = each(
+    (Behavior.answers("1/1 A; reste B"), "DIFFERS: adds B"),
+    (
+      Behavior.answers("1/2 A"),
+      "DIFFERS: refused: line 1: the fractions in this group add up to 1/2, not 1",
+    ),
+    (Behavior.refuses, "DIFFERS: refused: no"),
+    (Behavior.raises, "NOT COMPARED: KeyError"),
   )
-  expect_unconfirmed(FakeOld { rewritten }, [
+  expect_unconfirmed(FakeOld { writer: behavior }, [
     "old reader: same shares",
     "rewritten file: {finding}",
   ])
@@ -203,7 +214,7 @@ test "a rewritten file that disagrees or fails is reported" with scenarios {
 
 test "the shares are printed even if Python crashes" with scenarios {
   sim.allow_panics(1)
-  expect_unconfirmed(FakeOld { owner: "crash" }, [
+  expect_unconfirmed(FakeOld { reader: :crashes }, [
     "old reader: NOT COMPARED: Python crashed",
     "rewritten file: same shares",
   ])
@@ -211,9 +222,9 @@ test "the shares are printed even if Python crashes" with scenarios {
 
 test "nothing that the old code does can cost the shares, or change a refusal" with scenarios {
   sim.allow_panics(3)
-  behaviors: List<Text> = ["A", "B", "refuse", "raise", "crash"]
-  fake = FakeOld { owner: each(behaviors), rewritten: each(behaviors) }
-  agrees = fake.owner == "A" and fake.rewritten == "A"
+  behaviors: List<Behavior> = [:answers("A"), :answers("B"), :refuses, :raises, :crashes]
+  fake = FakeOld { reader: each(behaviors), writer: each(behaviors) }
+  agrees = fake.reader == :answers("A") and fake.writer == :answers("A")
   with Old = fake {
     with_file("A", () => {
       ran = run_command("in --rewrite out")
