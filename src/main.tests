@@ -5,7 +5,6 @@ import server/scenarios {
   CommandResult, check_all_or_nothing, check_concurrent, read_file, run_command,
 }
 import sim
-import ./drafts { Ambiguous }
 import ./old { Old }
 
 pub fn with_file(text: Str, scene: fn()) {
@@ -13,7 +12,7 @@ pub fn with_file(text: Str, scene: fn()) {
 }
 
 // Runs the command on a file that both readers should refuse, and the new one for these reasons.
-fn expect_refused(text: Str, reasons: [Text]) {
+pub fn expect_refused(text: Str, reasons: [Text]) {
   stderr = reasons.map(reason => "shares: refused: {reason}\n").join("")
     + "shares: the old reader refuses it too\n"
   with_file(text, () => {
@@ -88,31 +87,6 @@ test "a sole owner needs no arithmetic" with scenarios {
   })
 }
 
-test "a refused file prints every reason, and no shares" with scenarios {
-  expect_refused("1/2\n(reste A;\nreste B);\n1/3 (1/2 C; D)", [
-    "line 1: the fractions in this group add up to 5/6, not 1",
-    "line 2: ambiguous: this group's remainder is claimed on line 2 and on line 3",
-    "line 4: this group mixes equal shares with fractions or a remainder",
-  ])
-}
-
-test "a generated file with two remainders is called ambiguous" (draft: Ambiguous) with scenarios {
-  file = draft.file()
-  expect file.reasons.any(reason => reason.contains(": ambiguous: "))
-  expect_refused(file.text, file.reasons)
-}
-
-test "a syntax error refuses the file" with scenarios {
-  expect_refused("1/0 A", ["line 1, column 1: this fraction divides by zero"])
-}
-
-test "a syntax error doesn't hide two remainders" with scenarios {
-  expect_refused("reste A;\nreste B;", [
-    `line 2, column 9: expected a name, '(' or '{'`,
-    "line 1: ambiguous: this group's remainder is claimed on line 1 and on line 2",
-  ])
-}
-
 test "a file that can't be read exits with 2" with scenarios {
   with_file("", () => {
     expect run_command("x")
@@ -120,28 +94,6 @@ test "a file that can't be read exits with 2" with scenarios {
 
     scenarios.write_file("latin1", concat(["L", [0xe9], "a"]))
     expect run_command("latin1").exit_code == 2
-  })
-}
-
-test "--rewrite saves a file that reads the same" with scenarios {
-  with_file("2/4 A;RESTE(B;C) # A comment.", () => {
-    expect run_command("in --rewrite out").exit_code == 0
-    expect read_file("out") == "1/2 A;\nreste (B; C)\n"
-    expect run_command("out").exit_code == 0
-  })
-}
-
-test "--rewrite never replaces a file" with scenarios {
-  with_file("2/2 A", () => {
-    scenarios.write_file("other", "B")
-    expect run_command("in --rewrite {each("in", "other")}").exit_code == 2
-    expect read_file("in") == "2/2 A" and read_file("other") == "B"
-  })
-}
-
-test "a refused file isn't rewritten" with scenarios {
-  with_file("1/2 A", () => {
-    expect run_command("in --rewrite out").exit_code == 1 and read_file("out") is none
   })
 }
 
@@ -171,25 +123,6 @@ pub FakeOld is Old {
   }
 
   fn rewrite(self, _text: Str) -> Text { @writer.act() }
-}
-
-test "a crash or a failing disk leaves the whole rewritten file or none"
-    with scenarios, Old = FakeOld {} {
-  with_file("A", () => check_all_or_nothing("in --rewrite out"))
-}
-
-test "of two runs that save under one name, only one succeeds" with scenarios, Old = FakeOld {} {
-  with_file("A", () => check_concurrent("in --rewrite out", "in --rewrite out"))
-}
-
-test "a period doesn't hide two remainders" with scenarios {
-  expect_refused("Reste. Odile; Reste. Marc\n", [
-    "line 1: ambiguous: this group's remainder is claimed on line 1 and on line 1",
-  ])
-}
-
-test "a period doesn't make US and NP part of a name" with scenarios {
-  expect_refused("US. Odile; NP. Marc\n", [`line 1, column 1: expected a name, '(' or '{'`])
 }
 
 test "marks after a keyword are read, and left out of the rewritten file" with scenarios {
@@ -289,10 +222,6 @@ test "à may come before any recipient, and later in a name it's part of it" wit
   })
 }
 
-test "a name can't begin with à" with scenarios {
-  expect_refused("1/2 Marc; reste à à Odile\n", [`line 1, column 19: expected a name, '(' or '{'`])
-}
-
 test "a name that's typed with and without its accent refuses the file" with scenarios {
   expect_refused("Léa Roux;\nMarc;\nLEA ROUX\n", [
     "line 1: these names may be one person: Léa Roux (line 1), LEA ROUX (line 3)",
@@ -302,13 +231,6 @@ test "a name that's typed with and without its accent refuses the file" with sce
 test "names that look alike are refused even if they hold different rights" with scenarios {
   expect_refused("\{US Jean-Luc Lebœuf;\n NP (Odile; JEAN LUC LE BOEUF)}\n", [
     "line 1: these names may be one person: Jean-Luc Lebœuf (line 1), JEAN LUC LE BOEUF (line 2)",
-  ])
-}
-
-test "names that look alike don't hide two remainders" with scenarios {
-  expect_refused("reste- Marc;\nreste à Marc.\n", [
-    "line 1: ambiguous: this group's remainder is claimed on line 1 and on line 2",
-    "line 1: these names may be one person: Marc (line 1), Marc. (line 2)",
   ])
 }
 
@@ -761,51 +683,9 @@ test "PP may mark an equal share, from an earlier line" with scenarios {
   })
 }
 
-test "a misplaced PP is a syntax error" with scenarios {
-  (entry, reason) = each(
-    ("1/2 Odile PP", "column 11: expected ';' or the end of the file"),
-    ("PP 1/2 Odile", `column 4: expected a name, '(' or '{'`),
-    ("1/2 à PP Odile", `column 7: expected a name, '(' or '{'`),
-    ("1/2 PP PP Odile", `column 8: expected a name, '(' or '{'`),
-  )
-  expect_refused("{entry}; reste Marc\n", ["line 1, {reason}"])
-}
-
 test "PP doesn't hide names that look alike" with scenarios {
   expect_refused("1/2 PP Léa Roux;\nreste LEA ROUX\n", [
     "line 1: these names may be one person: Léa Roux (line 1), LEA ROUX (line 2)",
-  ])
-}
-
-test "a split under PP refuses the file, and doesn't hide two remainders" with scenarios {
-  expect_refused("reste PP (Marc;\n\{US Odile; NP Léa});\nreste.PP Marc\n", [
-    "line 2, column 1: a share that's marked PP can't be split into US and NP",
-    "line 1: ambiguous: this group's remainder is claimed on line 1 and on line 3",
-  ])
-}
-
-const joined = "a fraction is digits alone, with no letter joined to it"
-
-test "a letter that's joined to a fraction refuses the file" with scenarios {
-  (text, column) = each(
-    ("1/8ème Odile; 3/8 Marc; reste Odile", 4),
-    ("1/1O Odile; reste Marc", 4),
-    ("250/1000èmes Odile; reste Marc", 9),
-    ("1/2Odile; reste Marc", 4),
-    ("1/2à Odile; reste Marc", 4),
-    ("1/2PP Odile; reste Marc", 4),
-  )
-  expect_refused("{text}\n", ["line 1, column {column}: {joined}"])
-  with_file("{text}\n", () => {
-    ran = run_command("in --price 1000")
-    expect ran.exit_code == 1 and ran == run_command("in")
-  })
-}
-
-test "a letter that's joined to a fraction doesn't hide two remainders" with scenarios {
-  expect_refused("1/8ᵉ Odile;\nreste Marc;\nreste Léa\n", [
-    "line 1, column 4: {joined}",
-    "line 1: ambiguous: this group's remainder is claimed on line 2 and on line 3",
   ])
 }
 
