@@ -5,6 +5,7 @@ import server/scenarios {
   CommandResult, check_all_or_nothing, check_concurrent, read_file, run_command,
 }
 import sim
+import ./command/shorthand { summed_remainder_report }
 import ./old { Old }
 
 pub fn with_file(text: Str, scene: fn()) {
@@ -33,59 +34,6 @@ pub const varenne = """
     NP (Marc; Léa; (Hugo; Inès))
   }
   """
-
-const varenne_report = """
-  Holder  Usufruct  Bare ownership
-  Odile   9/10      1/2
-  Marc    1/10      7/30
-  Léa     0         2/15
-  Hugo    0         1/15
-  Inès    0         1/15
-
-  Remainders
-    line 4: 1 - 1/2 - 1/10 = 2/5
-
-  Usufruct
-    Odile
-      line 2: 1/2
-      line 5: 2/5 (remainder)
-      sum: 1/2 + 2/5 = 9/10
-    Marc
-      line 3: 1/10
-    total: 9/10 + 1/10 = 1
-
-  Bare ownership
-    Odile
-      line 2: 1/2
-    Marc
-      line 3: 1/10
-      line 6: 2/5 (remainder) × 1/3 (equal) = 2/15
-      sum: 1/10 + 2/15 = 7/30
-    Léa
-      line 6: 2/5 (remainder) × 1/3 (equal) = 2/15
-    Hugo
-      line 6: 2/5 (remainder) × 1/3 (equal) × 1/2 (equal) = 1/15
-    Inès
-      line 6: 2/5 (remainder) × 1/3 (equal) × 1/2 (equal) = 1/15
-    total: 1/2 + 7/30 + 2/15 + 1/15 + 1/15 = 1
-
-  Comparison
-    old reader: same shares
-    rewritten file: same shares
-
-  """
-
-test "each holder's shares are printed with their arithmetic" with scenarios {
-  with_file(varenne, () => {
-    expect run_command("in") == CommandResult { stdout: varenne_report }
-  })
-}
-
-test "a sole owner needs no arithmetic" with scenarios {
-  with_file("Odile", () => {
-    expect run_command("in").stdout.contains("\n\nUsufruct\n  Odile\n    line 1: 1\n  total: 1\n")
-  })
-}
 
 test "a file that can't be read exits with 2" with scenarios {
   with_file("", () => {
@@ -123,103 +71,6 @@ pub FakeOld is Old {
   }
 
   fn rewrite(self, _text: Str) -> Text { @writer.act() }
-}
-
-test "marks after a keyword are read, and left out of the rewritten file" with scenarios {
-  with_file(`1/2 Léa; reste- {US. Odile; NP.Marc}`, () => {
-    ran = run_command("in --rewrite out")
-    expect ran.exit_code == 0
-    expect ran.stdout.contains("\nOdile   1/2       0\nMarc    0         1/2\n")
-    expect read_file("out") == "1/2 Léa;\nreste \{\n  US Odile;\n  NP Marc\n}\n"
-  })
-}
-
-const odile_report = """
-  Holder  Usufruct  Bare ownership
-  Odile   3/4       3/4
-  Marc    1/4       1/4
-
-  Remainders
-    line 3: 1 - 1/4 - 1/4 = 1/2
-
-  Usufruct
-    Odile
-      line 1: 1/4
-      line 3: 1/2 (remainder)
-      sum: 1/4 + 1/2 = 3/4
-    Marc
-      line 2: 1/4
-    total: 3/4 + 1/4 = 1
-
-  Bare ownership
-    Odile
-      line 1: 1/4
-      line 3: 1/2 (remainder)
-      sum: 1/4 + 1/2 = 3/4
-    Marc
-      line 2: 1/4
-    total: 3/4 + 1/4 = 1
-
-  Comparison
-    old reader: same shares
-    rewritten file: same shares
-
-  """
-
-test "what's left à Odile goes to Odile" with scenarios {
-  with_file("1/4 Odile;\n1/4 Marc;\nreste à Odile\n", () => {
-    expect run_command("in --rewrite out") == CommandResult { stdout: odile_report }
-    expect read_file("out") == "1/4 Odile;\n1/4 Marc;\nreste Odile\n"
-  })
-}
-
-const martin = """
-  1/2 à N.P. Martin;
-  Reste... À \{
-    US. à Thomas à Kempis;
-    NP.à (René; à Renée; n. p. MARTIN)
-  }
-
-  """
-
-const martin_report = """
-  Holder           Usufruct  Bare ownership
-  N.P. Martin      1/2       2/3
-  Thomas à Kempis  1/2       0
-  René             0         1/6
-  Renée            0         1/6
-
-  Remainders
-    line 2: 1 - 1/2 = 1/2
-
-  Usufruct
-    N.P. Martin
-      line 1: 1/2
-    Thomas à Kempis
-      line 3: 1/2 (remainder)
-    total: 1/2 + 1/2 = 1
-
-  Bare ownership
-    N.P. Martin
-      line 1: 1/2
-      line 4: 1/2 (remainder) × 1/3 (equal) = 1/6
-      sum: 1/2 + 1/6 = 2/3
-    René
-      line 4: 1/2 (remainder) × 1/3 (equal) = 1/6
-    Renée
-      line 4: 1/2 (remainder) × 1/3 (equal) = 1/6
-    total: 2/3 + 1/6 + 1/6 = 1
-
-  Comparison
-    old reader: same shares
-    rewritten file: same shares
-
-  """
-
-test "à may come before any recipient, and later in a name it's part of it" with scenarios {
-  with_file(martin, () => {
-    expect run_command("in") == CommandResult { stdout: martin_report }
-  })
 }
 
 test "a name that's typed with and without its accent refuses the file" with scenarios {
@@ -273,133 +124,14 @@ test "a second price or rewrite is named, before the file is read" with scenario
   })
 }
 
-const marked_group_report = """
-  Holder       Usufruct  Bare ownership
-  Marc         1/2       1/2
-  Léa          1/4       1/4
-  P.P. Martin  1/4       1/4
-
-  Remainders
-    line 2: 1 - 1/4 = 3/4
-
-  Usufruct
-    Marc
-      line 1: 1/4
-      line 2: 3/4 (remainder) × 1/3 (equal) = 1/4
-      sum: 1/4 + 1/4 = 1/2
-    Léa
-      line 2: 3/4 (remainder) × 1/3 (equal) = 1/4
-    P.P. Martin
-      line 2: 3/4 (remainder) × 1/3 (equal) = 1/4
-    total: 1/2 + 1/4 + 1/4 = 1
-
-  Bare ownership
-    Marc
-      line 1: 1/4
-      line 2: 3/4 (remainder) × 1/3 (equal) = 1/4
-      sum: 1/4 + 1/4 = 1/2
-    Léa
-      line 2: 3/4 (remainder) × 1/3 (equal) = 1/4
-    P.P. Martin
-      line 2: 3/4 (remainder) × 1/3 (equal) = 1/4
-    total: 1/2 + 1/4 + 1/4 = 1
-
-  Comparison
-    old reader: same shares
-    rewritten file: same shares
-
-  """
-
-test "PP may mark a group, and is left out of the rewritten file" with scenarios {
-  with_file("1/4 pp. à Marc;\nreste PP-(Marc; PP Léa; P.P. Martin)\n", () => {
-    expect run_command("in --rewrite out") == CommandResult { stdout: marked_group_report }
-    expect read_file("out") == "1/4 Marc;\nreste (Marc; Léa; P.P. Martin)\n"
-  })
-}
-
-const marked_equals_report = """
-  Holder   Usufruct  Bare ownership
-  Odile    2/3       2/3
-  Jean-PP  1/3       1/3
-
-  Usufruct
-    Odile
-      line 1: 1/3 (equal)
-      line 4: 1/3 (equal)
-      sum: 1/3 + 1/3 = 2/3
-    Jean-PP
-      line 3: 1/3 (equal)
-    total: 2/3 + 1/3 = 1
-
-  Bare ownership
-    Odile
-      line 1: 1/3 (equal)
-      line 4: 1/3 (equal)
-      sum: 1/3 + 1/3 = 2/3
-    Jean-PP
-      line 3: 1/3 (equal)
-    total: 2/3 + 1/3 = 1
-
-  Comparison
-    old reader: same shares
-    rewritten file: same shares
-
-  """
-
-test "PP may mark an equal share, from an earlier line" with scenarios {
-  with_file("PP Odile;\nPp\nà Jean-PP;\nPP.Odile\n", () => {
-    expect run_command("in") == CommandResult { stdout: marked_equals_report }
-  })
-}
-
 test "PP doesn't hide names that look alike" with scenarios {
   expect_refused("1/2 PP Léa Roux;\nreste LEA ROUX\n", [
     "line 1: these names may be one person: Léa Roux (line 1), LEA ROUX (line 2)",
   ])
 }
 
-const unspaced_report = """
-  Holder  Usufruct  Bare ownership
-  Marc    1/4       1/2
-  Léa     1/4       1/4
-  Odile   1/2       1/4
-
-  Usufruct
-    Marc
-      line 1: 1/2 × 1/2 (equal) = 1/4
-    Léa
-      line 1: 1/2 × 1/2 (equal) = 1/4
-    Odile
-      line 2: 1/4
-      line 4: 1/4
-      sum: 1/4 + 1/4 = 1/2
-    total: 1/4 + 1/4 + 1/2 = 1
-
-  Bare ownership
-    Marc
-      line 1: 1/2 × 1/2 (equal) = 1/4
-      line 2: 1/4
-      sum: 1/4 + 1/4 = 1/2
-    Léa
-      line 1: 1/2 × 1/2 (equal) = 1/4
-    Odile
-      line 4: 1/4
-    total: 1/2 + 1/4 + 1/4 = 1
-
-  Comparison
-    old reader: same shares
-    rewritten file: same shares
-
-  """
-
-test "a bracket or a comment may follow a fraction directly" with scenarios {
-  with_file("1/2(Marc; Léa);\n1/4\{US Odile; NP Marc};\n1/4# un quart\nOdile\n", () => {
-    expect run_command("in") == CommandResult { stdout: unspaced_report }
-  })
-}
-
 test "a name with ı is the same person in capitals" with scenarios {
-  stdout = odile_report
+  stdout = summed_remainder_report
     .replace("Holder  ", "Holder       ")
     .replace("Odile   3/4", "Ayşe Yıldız  3/4")
     .replace("Marc    1/4", "Marc         1/4")
