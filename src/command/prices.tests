@@ -244,6 +244,51 @@ test "a price of any size is divided, and needs no age if nobody has usufruct on
   })
 }
 
+test "a tie for the last cent goes to the earlier holder, never to a share of 0" with scenarios {
+  stdout = """
+    Holder  Usufruct  Bare ownership
+    Hugo    0         0
+    Marc    1/4       1/4
+    Léa     3/4       3/4
+
+    Remainders
+      line 1: 1 - 1/4 - 3/4 = 0
+
+    Usufruct
+      Hugo
+        line 1: 0 (remainder)
+      Marc
+        line 2: 1/4
+      Léa
+        line 3: 3/4
+      total: 0 + 1/4 + 3/4 = 1
+
+    Bare ownership
+      Hugo
+        line 1: 0 (remainder)
+      Marc
+        line 2: 1/4
+      Léa
+        line 3: 3/4
+      total: 0 + 1/4 + 3/4 = 1
+
+    Price: 0.02
+    Holder  Full ownership  Usufruct only  Bare only  Part  Euros
+    Hugo    0               0              0          0     0.00
+    Marc    1/4             0              0          1/4   0.01
+    Léa     3/4             0              0          3/4   0.01
+    Rounded up: Marc
+
+    Comparison
+      old reader: same shares
+      rewritten file: same shares
+
+    """
+  with_file("\u{feff}reste Hugo ;\r\n250/1000 Marc ;\r\n750/1000 Léa\r\n", () => {
+    expect run_command("in --price 0,02") == CommandResult { stdout }
+  })
+}
+
 test "PP Odile is Odile, and is paid for full ownership" with scenarios {
   stdout = """
     Holder  Usufruct  Bare ownership
@@ -321,6 +366,13 @@ test "an age for a stranger, or a second age, is reported as it was typed" with 
       == "shares: --age: \"LEA\" isn't in the file\n"
     expect complaint("--price 1000 --age Léa=60 --age ' LÉA\u{a0}=60'")
       == "shares: --age: two ages for one person: \"Léa=60\" and \" LÉA\u{a0}=60\"\n"
+  })
+}
+
+test "a second age is a mistake even if it equals the first" with scenarios {
+  with_file("\{US Odile; NP Marc}\n", () => {
+    expect complaint("--price 1000 --age Odile=74 --age ODILE=74")
+      == "shares: --age: two ages for one person: \"Odile=74\" and \"ODILE=74\"\n"
   })
 }
 

@@ -12,6 +12,13 @@ test "a refused file prints every reason, and no shares" with scenarios {
   ])
 }
 
+test "a group that gives out too much can't make up for another" with scenarios {
+  expect_refused("1/2 (3/2 Odile);\n1/2 (1/2 Marc)\n", [
+    "line 1: the fractions in this group add up to 3/2, not 1",
+    "line 2: the fractions in this group add up to 1/2, not 1",
+  ])
+}
+
 // Syntax errors
 
 test "a syntax error refuses the file" with scenarios {
@@ -34,6 +41,12 @@ test "a misplaced PP is a syntax error" with scenarios {
     ("1/2 PP PP Odile", `column 8: expected a name, '(' or '{'`),
   )
   expect_refused("{entry}; reste Marc\n", ["line 1, {reason}"])
+}
+
+test "PP inside a split is a syntax error" with scenarios {
+  expect_refused("\{US Odile; NP (Marc; PP Léa)}\n", [
+    "line 1, column 22: a share of US or NP can't be marked PP",
+  ])
 }
 
 const joined = "a fraction is digits alone, with no letter joined to it"
