@@ -2,9 +2,10 @@
 part proofs/ownership
 
 import ./fraction { Fraction, total }
+import ./notation { Right }
 import ./ratio { Ratio, plus, same, whole }
 import ./reader { Reading }
-import ./register { Holder, Register }
+import ./register { Holder, Register, share_of }
 import ./shares { Lot }
 import ./sums
 

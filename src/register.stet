@@ -1,6 +1,4 @@
 // Each person's shares, kept together with the arithmetic that gives them.
-part proofs/register
-
 import ./fraction { Fraction }
 import ./notation { Name, Right }
 import ./ratio { Ratio, plus, same, times, whole }
@@ -68,8 +66,7 @@ pub type Holding { pub readonly branches: List<Branch> = [], pub readonly share:
   claim same(@share.value(), sum_of_branches(@branches))
 
 spec fn sum_of_branches(branches: [Branch]) -> Ratio {
-  last = branches.last() else return whole(0)
-  plus(sum_of_branches(branches[..branches.size - 1]), last.chain.share.value())
+  sums.sum(branches, branch => branch.chain.share.value())
 }
 
 fn Holding.new() -> Holding { Holding { share: Fraction.zero() } }
@@ -123,45 +120,35 @@ pub fn Register.credit(edit self, name: Name, right: Right, branch: Branch) {
     @holders.has(key) == ((old self).holders.has(key) or key == name.key)
   }
 
-  spec before = @holders.values()
-  edit holder = @holders.get_or_insert(name.key, Holder {
-    name: name.text,
-    usufruct: Holding(),
-    bare_ownership: Holding(),
-  })
+  newcomer = Holder { name: name.text, usufruct: Holding(), bare_ownership: Holding() }
 
-  holder.holding(right).add(branch)
-  spec place = @holders.position(name.key) else 0
-  proof sum_follows_one_gift(before, @holders.values(), place, right, branch.chain.share.value())
-  proof sum_ignores_the_rest(before, @holders.values(), right.other())
+  // A newcomer has nothing yet, so the sums are the same with them as without.
+  spec before = @holders.values() + if @holders.has(name.key) { [] } else { [newcomer] }
+  @holders.get_or_insert(name.key, newcomer).holding(right).add(branch)
+  proof {
+    (after, place) = (@holders.values(), @holders.position(name.key) else 0)
+    (gift, other) = (branch.chain.share.value(), right.other())
+    sums.one_term_grows(before, after, who => share_of(who, right), place, gift)
+    sums.equal_terms(before, who => share_of(who, other), after, who => share_of(who, other))
+  }
 }
+
+pub spec fn share_of(holder: Holder, right: Right) -> Ratio { holder.holding(right).share.value() }
 
 // What all the holders have of one right.
 pub spec fn Register.given_out(self, right: Right) -> Ratio {
-  sum_of_holders(@holders.values(), right)
-}
-
-spec fn sum_of_holders(holders: [Holder], right: Right) -> Ratio {
-  last = holders.last() else return whole(0)
-  plus(sum_of_holders(holders[..holders.size - 1], right), last.holding(right).share.value())
+  sums.sum(@holders.values(), holder => share_of(holder, right))
 }
 
 pub fn Register.total(self, right: Right) -> Fraction {
   claim same(result.value(), @given_out(right))
 
-  holders = @holders.values()
-  var total = Fraction.zero()
-  for at, holder in holders {
-    spec before = total.value()
-    spec term = holder.holding(right).share.value()
-    total = total.add(holder.holding(right).share)
-    proof ratio.plus_keeps_same(before, sum_of_holders(holders[..at], right), term, term)
-    proof ratio.same_is_transitive(
-      total.value(),
-      plus(before, term),
-      plus(sum_of_holders(holders[..at], right), term),
-    )
-  }
-
-  total
+  shares = @holders.map((_, holder) => holder.holding(right).share)
+  proof sums.equal_terms(
+    @holders.values(),
+    who => share_of(who, right),
+    shares,
+    share => share.value(),
+  )
+  fraction.sum(shares)
 }

@@ -6,33 +6,28 @@ proof fn lot_is_shared_out(lot: Lot, stakes: [Stake]) {
   claim same(plus(all_full(stakes), all_usufruct_only(stakes)), lot.register.given_out(:usufruct))
   claim same(all_usufruct_only(stakes), all_bare_only(stakes))
 
+  // The prover only matches these closures with the one in `given_out` if each captures its right.
+  (usufruct, bare) = (Right.usufruct, Right.bare_ownership)
   holders = lot.register.holders.values()
-  register.given_out_is_a_sum(lot.register, :usufruct, holder => holder.usufruct.share.value())
-  register.given_out_is_a_sum(
-    lot.register,
-    :bare_ownership,
-    holder => holder.bare_ownership.share.value(),
-  )
   sums.halved_terms(
     holders,
-    holder => holder.usufruct.share.value(),
+    holder => share_of(holder, usufruct),
     stakes,
     stake => stake.full.value(),
     stake => stake.usufruct_only.value(),
   )
   sums.halved_terms(
     holders,
-    holder => holder.bare_ownership.share.value(),
+    holder => share_of(holder, bare),
     stakes,
     stake => stake.full.value(),
     stake => stake.bare_only.value(),
   )
-  (usufruct, bare) = (lot.register.given_out(:usufruct), lot.register.given_out(:bare_ownership))
   ratio.rests_are_equal(
     all_full(stakes),
     all_usufruct_only(stakes),
     all_bare_only(stakes),
-    usufruct,
-    bare,
+    lot.register.given_out(usufruct),
+    lot.register.given_out(bare),
   )
 }
