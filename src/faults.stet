@@ -71,32 +71,16 @@ pub spec fn ambiguous_groups(recipient: Recipient) -> Int {
   }
 }
 
+fn stated_fractions(entries: [Entry]) -> List<Fraction> {
+  claim fraction.total(result) == stated_sum(entries)
+
+  entries.filter_map(entry => if entry.portion is :stated(stated) { stated } else { none })
+}
+
 pub fn stated_total(entries: [Entry]) -> Fraction {
   claim same(result.value(), stated_sum(entries))
 
-  var total = Fraction.zero()
-  for at, entry in entries {
-    // The total is reduced and the spec's sum isn't, so the steps below carry `same` across `plus`.
-    invariant same(total.value(), stated_sum(entries[..at]))
-
-    if entry.portion is :stated(fraction) {
-      spec before = total.value()
-      total = total.add(fraction)
-      proof ratio.plus_keeps_same(
-        before,
-        stated_sum(entries[..at]),
-        fraction.value(),
-        fraction.value(),
-      )
-      proof ratio.same_is_transitive(
-        total.value(),
-        plus(before, fraction.value()),
-        plus(stated_sum(entries[..at]), fraction.value()),
-      )
-    }
-  }
-
-  total
+  fraction.sum(stated_fractions(entries))
 }
 
 fn fault_of(group: Group) -> Fault? {
