@@ -2,11 +2,11 @@
 part proofs/ownership
 
 import ./fraction { Fraction, total }
+import ./lots { Lot, combined_share }
 import ./notation { Right }
 import ./ratio { Ratio, plus, same, whole }
 import ./reader { Reading }
 import ./register { Holder, Register, share_of }
-import ./shares { Lot }
 import ./sums
 
 // What one person has in a split, or in all. `place` is their row in the first table.
@@ -39,8 +39,10 @@ fn Stake.new(place: Size, holder: Holder, full: Fraction) -> Stake {
   Stake {
     place,
     full,
-    usufruct_only: holder.usufruct.share.sub(full) else panic("full ownership includes usufruct"),
-    bare_only: holder.bare_ownership.share.sub(full) else panic("and bare ownership too"),
+    usufruct_only: holder.usufruct.share.sub(full)
+      else panic("nobody owns more in full than their usufruct"),
+    bare_only: holder.bare_ownership.share.sub(full)
+      else panic("nobody owns more in full than their bare ownership"),
   }
 }
 
@@ -97,11 +99,11 @@ pub fn Ownership.new(reading: Reading) -> Ownership {
   claim are_accounted_for(result.stakes, reading.register)
 
   holders = reading.register.holders
-  lots = shares.lots(reading.file)
+  all_lots = lots.cut(reading.file)
   var in_full = List.filled(holders.size, Fraction.zero()), splits = List<Split>()
   proof sums.zero_terms(in_full, term => term.value())
-  for at, lot in lots {
-    invariant same(plus(total(in_full), all_burdened(splits)), shares.total(lots[..at]))
+  for at, lot in all_lots {
+    invariant same(plus(total(in_full), all_burdened(splits)), combined_share(all_lots[..at]))
 
     stakes = stakes_in(lot, holders)
     proof lot_is_shared_out(lot, stakes)
@@ -119,7 +121,7 @@ pub fn Ownership.new(reading: Reading) -> Ownership {
     proof ratio.both_grow(
       had,
       burdened,
-      shares.total(lots[..at]),
+      combined_share(all_lots[..at]),
       full,
       rest,
       lot.register.given_out(:usufruct),
@@ -132,7 +134,7 @@ pub fn Ownership.new(reading: Reading) -> Ownership {
   proof sums.equal_terms(in_full, term => term.value(), stakes, stake => stake.full.value())
   proof ratio.same_is_transitive(
     plus(total(in_full), all_burdened(splits)),
-    shares.total(lots),
+    combined_share(all_lots),
     whole(1),
   )
   Ownership { stakes, splits }

@@ -7,7 +7,6 @@ import ./lookalikes { names }
 import ./notation { Entry, Group, Recipient, Right }
 import ./ratio { Ratio, minus, plus, same, times, whole }
 import ./register { Branch, Chain, Register, Step }
-import ./sums
 
 pub data Refusal { problems: List<Problem> }
 
@@ -34,7 +33,7 @@ spec fn due_from(group: Group, count: Int, key: Text, right: Right) -> Ratio {
   )
 }
 
-spec fn portion_of(group: Group, entry: Entry) -> Ratio {
+pub spec fn portion_of(group: Group, entry: Entry) -> Ratio {
   require group.entries.size > 0
 
   match entry.portion {
@@ -65,7 +64,7 @@ fn step_to(group: Group, entry: Entry) -> Step {
   }
 }
 
-fn chain_to(chain: Chain, group: Group, entry: Entry) -> Chain {
+pub fn chain_to(chain: Chain, group: Group, entry: Entry) -> Chain {
   require group.entries.size > 0
   proved require is_balanced(group), group.entries.has(entry)
   claim same(result.share.value(), times(chain.share.value(), portion_of(group, entry)))
@@ -90,7 +89,7 @@ spec fn changed_only(before: Register, after: Register, right: Right) -> Bool {
 }
 
 // Gives out the chain's share of one right.
-fn distribute(edit register: Register, recipient: Recipient, right: Right, take chain: Chain) {
+pub fn distribute(edit register: Register, recipient: Recipient, right: Right, take chain: Chain) {
   proved require is_balanced_throughout(recipient)
   claim changed_only(old register, register, right)
   claim every key, _ in register.holders {
@@ -189,69 +188,4 @@ pub fn resolve(file: Recipient) -> Register {
   distribute(edit register, file, :usufruct, Chain())
   distribute(edit register, file, :bare_ownership, Chain())
   register
-}
-
-// A split, or one share that's given outside braces, with what its own holders have of the
-// property.
-pub type Lot { pub readonly line: Int, pub readonly register: Register }
-  claim same(@register.given_out(:usufruct), @register.given_out(:bare_ownership))
-
-pub spec fn total(found: [Lot]) -> Ratio {
-  sums.sum(found, lot => lot.register.given_out(:usufruct))
-}
-
-fn Lot.new(line: Int, recipient: Recipient, chain: Chain) -> Lot {
-  proved require is_balanced_throughout(recipient)
-  claim same(result.register.given_out(:usufruct), chain.share.value())
-
-  var register = Register()
-  distribute(edit register, recipient, :usufruct, chain)
-  distribute(edit register, recipient, :bare_ownership, chain)
-  Lot { line, register }
-}
-
-fn add_lots(edit found: List<Lot>, recipient: Recipient, chain: Chain) {
-  proved require is_balanced_throughout(recipient)
-  claim same(total(found), plus(total(old found), chain.share.value()))
-
-  spec share = chain.share.value()
-  match recipient {
-    :holder(_, line) | :split(_, _, line) => found.push(Lot(line, recipient, chain))
-    :group(group) => {
-      for at, entry in group.entries {
-        invariant same(total(found), plus(total(old found), times(share, portions_of(group, at))))
-
-        longer = chain_to(chain, group, entry)
-        spec before = total(found)
-        add_lots(edit found, entry.recipient, longer)
-        spec part = times(share, portion_of(group, entry))
-        proof ratio.plus_keeps_same(before, before, longer.share.value(), part)
-        proof ratio.same_is_transitive(
-          total(found),
-          plus(before, longer.share.value()),
-          plus(before, part),
-        )
-        proof ratio.gifts_add_up(
-          total(old found),
-          before,
-          total(found),
-          share,
-          portions_of(group, at),
-          portion_of(group, entry),
-        )
-      }
-
-      proof portions_total_one(group)
-    }
-  }
-}
-
-// Cuts the property into lots, in the file's order.
-pub fn lots(file: Recipient) -> List<Lot> {
-  proved require is_balanced_throughout(file)
-  claim same(total(result), whole(1))
-
-  var found = List<Lot>()
-  add_lots(edit found, file, Chain())
-  found
 }

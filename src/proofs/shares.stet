@@ -2,7 +2,7 @@
 part of shares
 
 // The part of a group that its first `count` entries take.
-spec fn portions_of(group: Group, count: Int) -> Ratio {
+pub spec fn portions_of(group: Group, count: Int) -> Ratio {
   if count <= 0 or count > group.entries.size { return whole(0) }
   plus(portions_of(group, count - 1), portion_of(group, group.entries[count - 1]))
 }
@@ -41,7 +41,7 @@ proof fn unequal_portions(group: Group, count: Int) {
   }
 }
 
-proof fn portions_total_one(group: Group) {
+pub proof fn portions_total_one(group: Group) {
   require is_balanced(group)
   claim same(portions_of(group, group.entries.size), whole(1))
 
