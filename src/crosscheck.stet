@@ -1,5 +1,4 @@
-// Checks the new reader's answer against the old Python code. A crash of Python's process is a
-// panic here, so each call of that code is isolated.
+// Checks the new reader's answer against the old Python code.
 import glue
 import tasks
 import ./compare { Difference, Row }
@@ -10,12 +9,13 @@ import ./ratio { Ratio, same }
 import ./reader
 import ./register { Register }
 
-pub type Verdict =
-  | same
-  | different(List<Difference>)
+// Why another reading has no shares to compare.
+pub type Failure =
   | refused(reason: Text)
   // The Python code crashed, or raised an exception that it doesn't mean to.
   | broken(reason: Text)
+
+pub type Verdict = same | different(List<Difference>) | failed(Failure)
 
 pub data Comparison { old_reader: Verdict, rewritten_file: Verdict, rewritten_text: Text? }
 
@@ -30,7 +30,7 @@ spec fn value_of(share: old.Share) -> Ratio {
 }
 
 // The old reader's list has the register's people and nobody else, each with both of their shares.
-spec fn is_confirmed_by(register: Register, holders: [old.Holder]) -> Bool {
+spec fn matches_old_holders(register: Register, holders: [old.Holder]) -> Bool {
   (every holder in holders {
     key = Name(holder.name).key
     register.holders.has(key)
@@ -43,12 +43,19 @@ spec fn is_confirmed_by(register: Register, holders: [old.Holder]) -> Bool {
 }
 
 pub spec fn old_reader_confirms(text: Str, register: Register) -> Bool {
-  any Old.read(given) returned holders { given == text and is_confirmed_by(register, holders) }
+  any Old.read(given) returned holders { given == text and matches_old_holders(register, holders) }
 }
 
 pub spec fn reads_the_same(rewritten: Str, register: Register) -> Bool {
   any reader.read(given) returned reading {
     given == rewritten and compare.have_same_shares(register, reading.register)
+  }
+}
+
+// `kept` is the old writer's rewrite of the text, and it reads the same.
+pub spec fn rewrite_confirms(text: Str, register: Register, kept: Text?) -> Bool {
+  any Old.rewrite(given) returned rewritten {
+    given == text and kept == rewritten and reads_the_same(rewritten, register)
   }
 }
 
@@ -87,61 +94,56 @@ fn old_rows(holders: [old.Holder]) -> List<Row> {
   rows
 }
 
+// Makes one call of the old code. A crash of Python's process is a panic here, so it's isolated.
+fn call_python<T: Copy + Owned>(
+  call: concurrent fn() -> T fails old.Refused | glue.LibraryError,
+) -> T {
+  tasks.isolated(call) catch e {
+    fail match e {
+      old.Refused(refusal) => Failure.refused(refusal.reason)
+      glue.LibraryError(error) => Failure.broken(error.message)
+      tasks.StopReport(_) => Failure.broken("Python crashed")
+    }
+  }
+}
+
 fn check_old_reader(text: Str, register: Register) -> Verdict {
   claim if result is :same { old_reader_confirms(text, register) }
 
-  holders = tasks.isolated(() => Old.read(text)) catch e {
-    return match e {
-      old.Refused(refusal) => :refused(refusal.reason)
-      glue.LibraryError(error) => :broken(error.message)
-      tasks.StopReport(_) => :broken("Python crashed")
-    }
-  }
-
+  holders = call_python(() => Old.read(text)) catch failure { return :failed(failure) }
   verdict(register, old_rows(holders))
 }
 
-fn check_rewritten_file(rewritten: Str, register: Register) -> Verdict {
-  claim if result is :same { reads_the_same(rewritten, register) }
+// Has the old writer rewrite the file, and reads that. Also returns its text, if there is any.
+fn check_rewritten_file(text: Str, register: Register) -> (Verdict, Text?) {
+  claim if result.0 is :same { rewrite_confirms(text, register, result.1) }
 
-  reading = reader.read(rewritten) catch refusal { return :refused(refusal.reasons.join("; ")) }
-  verdict(register, compare.rows_of(reading.register))
+  rewritten = call_python(() => Old.rewrite(text)) catch failure { return (:failed(failure), none) }
+  reading = reader.read(rewritten) catch refusal {
+    return (:failed(:refused(refusal.reasons.join("; "))), rewritten)
+  }
+
+  (verdict(register, compare.rows_of(reading.register)), rewritten)
 }
 
 // `register` is what the new reader made of `text`.
 pub fn run(text: Str, register: Register) -> Comparison {
   claim if result.old_reader is :same { old_reader_confirms(text, register) }
   claim if result.rewritten_file is :same {
-    any Old.rewrite(given) returned rewritten {
-      given == text and result.rewritten_text == rewritten and reads_the_same(rewritten, register)
-    }
+    rewrite_confirms(text, register, result.rewritten_text)
   }
 
   old_reader = check_old_reader(text, register)
-  rewritten = tasks.isolated(() => Old.rewrite(text)) catch e {
-    rewritten_file: Verdict = match e {
-      old.Refused(refusal) => :refused(refusal.reason)
-      glue.LibraryError(error) => :broken(error.message)
-      tasks.StopReport(_) => :broken("Python crashed")
-    }
-
-    return Comparison { old_reader, rewritten_file, rewritten_text: none }
-  }
-
-  Comparison {
-    old_reader,
-    rewritten_file: check_rewritten_file(rewritten, register),
-    rewritten_text: rewritten,
-  }
+  (rewritten_file, rewritten_text) = check_rewritten_file(text, register)
+  Comparison { old_reader, rewritten_file, rewritten_text }
 }
 
 // Says what the old reader makes of a file that the new one has refused.
 pub fn second_opinion(text: Str) -> Text {
-  _ = tasks.isolated(() => Old.read(text)) catch e {
-    return match e {
-      old.Refused(_) => "the old reader refuses it too"
-      glue.LibraryError(error) => "the old reader failed: {error.message}"
-      tasks.StopReport(_) => "the old reader failed: Python crashed"
+  _ = call_python(() => Old.read(text)) catch failure {
+    return match failure {
+      :refused(_) => "the old reader refuses it too"
+      :broken(reason) => "the old reader failed: {reason}"
     }
   }
 

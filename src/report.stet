@@ -200,8 +200,8 @@ fn verdict_lines(subject: Str, verdict: Verdict) -> Text {
   findings: List<Text> = match verdict {
     :same => ["same shares"]
     :different(differences) => differences.map(difference => "DIFFERS: {difference}")
-    :refused(reason) => ["DIFFERS: refused: {reason}"]
-    :broken(reason) => ["NOT COMPARED: {reason}"]
+    :failed(:refused(reason)) => ["DIFFERS: refused: {reason}"]
+    :failed(:broken(reason)) => ["NOT COMPARED: {reason}"]
   }
 
   findings.map(finding => "  {subject}: {finding}\n").join("")

@@ -74,6 +74,16 @@ test "nothing that the old code does can cost the shares, or change a refusal" w
   }
 }
 
+test "a refusal says how the old reader failed" with scenarios {
+  sim.allow_panics(1)
+  (behavior, reason) = each((Behavior.raises, "KeyError"), (Behavior.crashes, "Python crashed"))
+  with Old = FakeOld { reader: behavior } {
+    with_file("1/2 A", () => {
+      expect run_command("in").stderr.ends_with("shares: the old reader failed: {reason}\n")
+    })
+  }
+}
+
 test "a file stays refused even if the old reader accepts it" with scenarios, Old = FakeOld {} {
   with_file("reste A; reste A", () => {
     ran = run_command("in")
