@@ -112,3 +112,29 @@ pub fn Ambiguous.file(self) -> File {
 }
 
 fn group_of(items: [Item]) -> Draft { :group(items[0], copy items[1..]) }
+
+// Each of these is a syntax error in place of any semicolon. Some also add a remainder to the group
+// that they land in.
+pub table Slip  | written: Str                  | adds_remainder: Bool {
+  missing       | " "                           | false
+  comma         | ","                           | false
+  doubled       | ";;"                          | false
+  decimal       | "; 0.5 Oreste;"               | false
+  over_zero     | "; 1/0 Restez;"               | false
+  no_braces     | "; US Odile; NP Marc;"        | false
+  split_twice   | `; {US {US A; NP B}; NP C};`  | false
+  bare_portions | `; {US reste A; NP reste B};` | false
+  full_in_split | `; {US (PP A); NP B};`        | false
+  split_in_full | `; PP ({US A; NP B});`        | false
+  in_a_name     | "; Marc reste Odile;"         | true
+  twice         | "; reste reste Odile;"        | true
+  after_right   | "; NP reste Odile;"           | true
+  with_nobody   | "; reste ;"                   | true
+}
+
+// Puts this slip in place of one of the text's semicolons, which `place` picks.
+pub fn Slip.made_in(self, text: Str, place: u16) -> Text {
+  pieces = text.split(';').list()
+  at = 1 + Int(place) % (pieces.size - 1)
+  pieces[..at].join(";") + @written + pieces[at..].join(";")
+}

@@ -4,7 +4,7 @@ import unicode
 import ./drafts { Draft }
 import ./old { Old }
 import ./parser
-import ./reader
+import ./reader { reasons }
 
 // Words with the same letters look alike.
 table Word   | written: Str | letters: Str {
@@ -109,11 +109,6 @@ test "any name is the same person in capitals, with its accents kept" {
     // Even then the file is refused, and has no second holder.
     expect likeness(Name(unicode.upper(spelling)).key) == likeness(Name(spelling).key)
   }
-}
-
-fn reasons(text: Str) -> List<Text> {
-  _ = reader.read(text) catch refusal { return refusal.reasons }
-  []
 }
 
 fn expect_alike(text: Str) {

@@ -1,5 +1,5 @@
 // These tests compare the reader with a model, on generated files.
-import ./drafts { Ambiguous, Draft }
+import ./drafts { Ambiguous, Draft, Slip }
 import ./plans { Plan }
 
 test "a valid file's holders and shares are exactly the model's" (plan: Plan) {
@@ -8,7 +8,8 @@ test "a valid file's holders and shares are exactly the model's" (plan: Plan) {
     == plans.rows(plan)
 }
 
-fn reasons(text: Str) -> List<Text> {
+// Why the reader refuses the text. There are no reasons if it's accepted.
+pub fn reasons(text: Str) -> List<Text> {
   _ = read(text) catch refusal { return refusal.reasons }
   []
 }
@@ -24,28 +25,14 @@ test "two remainders are ambiguous, at any depth and on either side of a split" 
   expect reasons(file.text) == file.reasons
 }
 
-// Each of these is a syntax error in place of any semicolon.
-table Slip      | written: Str {
-  missing       | " "
-  comma         | ","
-  doubled       | ";;"
-  decimal       | "; 0.5 Oreste;"
-  over_zero     | "; 1/0 Restez;"
-  split_twice   | `; {US {US A; NP B}; NP C};`
-  bare_portions | `; {US reste A; NP reste B};`
-  full_in_split | `; {US (PP A); NP B};`
-  split_in_full | `; PP ({US A; NP B});`
-}
-
 test "every ambiguous group is listed after a syntax error, and no other" (
   draft: Ambiguous,
-  slip: Slip,
   place: u16,
 ) {
   file = draft.file()
-  pieces = file.text.split(';').list()
-  at = 1 + Int(place) % (pieces.size - 1)
-  found = reasons(pieces[..at].join(";") + slip.written + pieces[at..].join(";"))
-  expect found[0].contains(", column ")
-  expect found[1..] == file.reasons.filter(reason => reason.contains(": ambiguous: "))
+  for slip in Slip.all.filter(slip => not slip.adds_remainder) {
+    found = reasons(slip.made_in(file.text, place))
+    expect found[0].contains(", column ")
+    expect found[1..] == file.reasons.filter(reason => reason.contains(": ambiguous: "))
+  }
 }

@@ -1,6 +1,6 @@
 // These tests word a generated file in two ways that mean the same, and give both to each reader.
 import unicode
-import ./drafts { Ambiguous, Draft }
+import ./drafts { Ambiguous, Draft, Slip }
 import ./old { Old }
 import ./plans { Person, Plan }
 import ./reader
@@ -70,28 +70,16 @@ test "marks after keywords change no share and no refusal" (draft: Draft, ending
   expect_marks_ignored(drafts.File(draft).text, endings)
 }
 
-// Each of these is a syntax error in place of any semicolon.
-table Slip    | written: Str {
-  missing     | " "
-  doubled     | ";;"
-  in_a_name   | "; Marc reste Odile;"
-  no_braces   | "; US Odile; NP Marc;"
-  twice       | "; reste reste Odile;"
-  after_right | "; NP reste Odile;"
-  with_nobody | "; reste ;"
-}
-
 test "marks hide no remainder, even in a file that doesn't parse" (
   draft: Ambiguous,
-  slip: Slip?,
   place: u16,
   endings: [Ending; 3],
 ) {
-  pieces = draft.file().text.split(';').list()
-  at = 1 + Int(place) % (pieces.size - 1)
-  text = pieces[..at].join(";") + (slip?.written else ";") + pieces[at..].join(";")
-  expect new_answer(text).any(reason => reason.contains(": ambiguous: "))
-  expect_marks_ignored(text, endings)
+  file = draft.file()
+  for text in [file.text] + Slip.all.map(slip => slip.made_in(file.text, place)) {
+    expect new_answer(text).any(reason => reason.contains(": ambiguous: "))
+    expect_marks_ignored(text, endings)
+  }
 }
 
 // These are all the ways that Unicode has of writing the word.
