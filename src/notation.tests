@@ -6,6 +6,12 @@ import ./old { Old }
 import ./parser
 import ./reader { reasons }
 
+test "case, apostrophes and how an accent is typed don't make another person" {
+  expect Name("Léa d’Arc").key == Name("LE\u{301}A D'ARC").key
+  expect Name("Léa").key != Name("Lea").key
+  expect Name("Weiß").key == Name("Weiss").key
+}
+
 // Words with the same letters look alike.
 table Word   | written: Str | letters: Str {
   j          | "J"          | "j"

@@ -139,9 +139,3 @@ test "skimming follows the brackets as they're written, and skips comments" {
 }
 
 test "any text can be skimmed" (text: Text) { expect 1 <= skim(text).size <= 1 + text.count("(") }
-
-test "case, apostrophes and how an accent is typed don't make another person" {
-  expect Name("Léa d’Arc").key == Name("LE\u{301}A D'ARC").key
-  expect Name("Léa").key != Name("Lea").key
-  expect Name("Weiß").key == Name("Weiss").key
-}

@@ -1,4 +1,4 @@
-// A slow, exact model of a sale, written from the ticket's words.
+// A slow, exact model of a sale, which follows "Dividing a sale price" in README.md.
 import big { Nat }
 import ./exact { Exact }
 import ./plans { Person, Plan }

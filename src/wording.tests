@@ -1,4 +1,5 @@
-// These tests word a generated file in two ways that mean the same, and give both to each reader.
+// These tests change the wording of a generated file, and give it to each reader. A wording that's
+// allowed has to get the same answers as the plain one, and any other has to be refused.
 import unicode
 import ./drafts { Ambiguous, Draft, Slip }
 import ./old { Old }
@@ -30,6 +31,20 @@ fn expect_same_answers(worded: Str, plain: Str) {
   expect old_answer(worded) == old_answer(plain)
 }
 
+fn begins_with_person(text: Str) -> Bool {
+  Person.all.any(person => text.starts_with(person.spelling))
+}
+
+// Where each of a generated file's recipients begins.
+fn recipients(text: Str) -> List<Int> {
+  var starts = List<Int>()
+  for (at, c) in unicode.char_indices(text) {
+    if c is '(' | '{' or begins_with_person(text[at..]) { starts.push(at) }
+  }
+
+  starts
+}
+
 table Gap  | written: Str {
   nothing  | ""
   space    | " "
@@ -37,6 +52,8 @@ table Gap  | written: Str {
   new_line | "\n"
   comment  | "# reste. A;\n"
 }
+
+// Marks after keywords
 
 table Mark | written: Str {
   period   | "."
@@ -82,6 +99,8 @@ test "marks hide no remainder, even in a file that doesn't parse" (
   }
 }
 
+// à before a recipient
+
 // These are all the ways that Unicode has of writing the word.
 table Preposition  | written: Str {
   lower            | "à"
@@ -92,27 +111,17 @@ table Preposition  | written: Str {
   upper_tone_mark  | "A\u{340}"
 }
 
-fn begins_with_person(text: Str) -> Bool {
-  Person.all.any(person => text.starts_with(person.spelling))
-}
-
 data Lead { word: Preposition?, gap: Gap }
 
 // Gives the text's recipients these leads in turn, and compares it with one that has no "à".
 fn expect_prepositions_ignored(text: Str, leads: [Lead; 5]) {
-  var worded = "", plain = "", count = 0
-  for (at, c) in unicode.char_indices(text) {
-    is_person = begins_with_person(text[at..])
-    if is_person or c is '(' | '{' {
-      lead = leads[count % leads.size]
-      count += 1
-      gap: Str = if is_person and lead.gap is :nothing { " " } else { lead.gap.written }
-      worded.add("{lead.word?.written else ""}{gap}")
-      plain.add(gap)
-    }
-
-    worded.push_char(c)
-    plain.push_char(c)
+  var worded: Text = text, plain: Text = text
+  for count, at in reverse recipients(text) {
+    lead = leads[count % leads.size]
+    needs_space = lead.gap is :nothing and begins_with_person(text[at..])
+    gap: Str = if needs_space { " " } else { lead.gap.written }
+    worded.insert(at, "{lead.word?.written else ""}{gap}")
+    plain.insert(at, gap)
   }
 
   expect_same_answers(worded, plain)
@@ -125,6 +134,8 @@ test "à before a recipient changes nobody's share" (plan: Plan, leads: [Lead; 5
 test "à before a recipient changes no refusal" (draft: Draft, leads: [Lead; 5]) {
   expect_prepositions_ignored(drafts.File(draft).text, leads)
 }
+
+// PP before a recipient
 
 table Casing | written: Str {
   upper      | "PP"
@@ -139,16 +150,6 @@ fn FullMark.written(self) -> Text {
   ending: Text = if @marks.is_empty() { " " } else { @marks.map(mark => mark.written).join("") }
   preposition: Text = if @preposition is some(word) { "{word.written} " } else { "" }
   "{@casing.written}{ending}{@gap.written}{preposition}"
-}
-
-// Where each of a generated file's recipients begins.
-fn recipients(text: Str) -> List<Int> {
-  var starts = List<Int>()
-  for (at, c) in unicode.char_indices(text) {
-    if c is '(' | '{' or begins_with_person(text[at..]) { starts.push(at) }
-  }
-
-  starts
 }
 
 // Whether the recipient that begins here is inside braces, or has any. It goes by counting
@@ -199,6 +200,8 @@ test "PP that meets a split is refused by both readers" (
   expect new_answer(text) is [reason] and reason.contains("marked PP")
   expect Old.read(text) fails old.Refused(refusal) and refusal.reason.contains("marked PP")
 }
+
+// What follows a fraction
 
 // Where each of a generated file's fractions ends.
 fn fraction_ends(text: Str) -> List<Int> {
