@@ -222,5 +222,5 @@ tried on generated ways of typing a name (src/notation.tests), on generated file
 characters, on every character directly after a fraction, and on every letter beside its capital.
 Both of a price's sections are compared with a model's, for generated files, prices and ages
 (src/sales.tests). The built program is run on files of 100,000 holders, with and without a price
-(test/run.sh, test/marked.sh), and against a time limit on sums of thousands of unlike fractions
+(test/large_files.sh, test/large_prices.sh), and against a time limit on sums of thousands of unlike fractions
 (test/long_sums.sh).

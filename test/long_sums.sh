@@ -1,6 +1,6 @@
 #!/bin/sh
-# Runs the built program, $PROGRAM, on files whose running totals have thousands of digits.
-set -eu
+# Limits the time for files whose running totals have thousands of digits.
+. "$(dirname "$0")/helpers.sh"
 
 # Runs the program on the remaining arguments, and stops any of its processes that takes more than
 # $1 seconds of processor time.
@@ -10,40 +10,25 @@ run_within() (
   exec "$PROGRAM" "$@"
 )
 
-python3 - <<'END'
-names = ["".join(chr(ord("a") + int(digit)) for digit in str(n)) for n in range(99_999)]
-with open("most", "w") as file:
-    file.write(";\n".join(f"(1/{2 + n % 9999} Odile; reste {name})" for n, name in enumerate(names)))
-END
+# This report has 909 MB, so only its checksum and size are kept. They were taken at commit 95a7d1e,
+# when the program still added fractions the slow, plain way, and the report ends by saying that both
+# comparisons agree. If its layout is meant to change, see that it still ends so, and get them again:
+#
+#     python3 test/make_files.py most_unlike_branches
+#     out/shares most_unlike_branches | tail -n 3
+#     out/shares most_unlike_branches | cksum
+make_files most_unlike_branches
+test "$(run_within 60 most_unlike_branches | cksum)" = "4028928467 909128647"
 
-# The report has 909 MB, and ends by saying that both comparisons agree.
-test "$(run_within 60 most | cksum)" = "4028928467 909128647"
-
-# These fractions add up to one, but the first half's sum has some 10,000 digits. They're given out
-# in each way that leads to a sum: of a group, of a person's branches, of all the holders, of a
-# person's values, and of a split's usufructs. A run takes a second or two.
-python3 - <<'END'
-bottoms = range(100_000, 105_000)
-fractions = [f"1/{5000 * n}" for n in bottoms] + [f"{n - 1}/{5000 * n}" for n in bottoms]
-names = ["".join(chr(ord("a") + int(digit)) for digit in str(n)) for n in range(10_000)]
-everybody = ";\n".join(f"{fraction} {name}" for fraction, name in zip(fractions, names))
-files = {
-    "one_person": ";\n".join(f"{fraction} Odile" for fraction in fractions),
-    "everybody": everybody,
-    "many_splits": ";\n".join(f"{fraction} {{US Odile; NP Marc}}" for fraction in fractions),
-    "one_split": f"{{US ({everybody}); NP Marc}}",
-    "ages": " ".join(f"--age={name}=74" for name in names),
-}
-for name, text in files.items():
-    with open(name, "w") as file:
-        file.write(text)
-END
-
-run_within 10 one_person --price 1000 > report
+# The same fractions are given out in each way that leads to a sum: of a group, of a person's
+# branches, of all the holders, of a person's values, and of a split's usufructs. A run takes a
+# second or two.
+make_files sum_of_branches sum_of_holders sum_of_splits sum_of_usufructs sum_of_usufructs_ages
+run_within 10 sum_of_branches --price 1000 > report
 grep -qx 'Odile  *1  *0  *0  *1  *1000\.00' report
-run_within 10 everybody --price 1000 > report
+run_within 10 sum_of_holders --price 1000 > report
 test "$(grep -c '^  total: .* = 1$' report)" = 2
-run_within 10 many_splits --price 1000 --age Odile=74 > report
+run_within 10 sum_of_splits --price 1000 --age Odile=74 > report
 grep -qx 'Marc  *0  *0  *1  *7/10  *700\.00' report
-run_within 10 one_split --price 1000 $(cat ages) > report
+run_within 10 sum_of_usufructs --price 1000 $(cat sum_of_usufructs_ages) > report
 grep -qx 'Marc  *0  *0  *1  *7/10  *700\.00' report
