@@ -1,0 +1,1 @@
+1/3 Odile; reste {US Odile; NP (Marc; Léa)}
