@@ -127,6 +127,7 @@ pub fn sum(terms: [Fraction]) -> Fraction {
 
   var so_far = Fraction.zero()
   for at, term in terms {
+    // The running sum is reduced and `total` isn't, so `sum_grows` carries `same` across `plus`.
     invariant same(so_far.value(), total(terms[..at]))
 
     spec before = so_far.value()
